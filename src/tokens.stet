@@ -1,0 +1,97 @@
+// Reads the words, numbers and symbols of a breeding program. Line breaks are only spacing.
+import scan
+import unicode
+import ./quantities { Count, Percentage, max_count }
+
+// Something wrong in the breeder's program. `at` is a byte offset in its text.
+pub data Mistake { at: Size, message: Text }
+
+pub data Name { text: Text, at: Size }
+
+// These can't be names, so that a missing name is never mistaken for the word after it.
+const reserved = [
+  "backcross", "confidence", "cross", "fixed", "from", "genes", "germination", "has", "het", "line",
+  "no", "select", "selecting", "self", "then", "want", "x", "yield",
+]
+
+pub type Reader { scanner: scan.Scanner }
+
+pub fn Reader.new(text: Str) -> Reader {
+  Reader { scanner: scan.new(text, scan.Comments { line: "#" }) }
+}
+
+// Returns the offset of the next token.
+pub fn Reader.position(edit self) -> Size {
+  _ = @scanner.skip_to_token()
+  @scanner.offset()
+}
+
+// Returns the next word, number or symbol without consuming it. It's empty at the end of the text.
+pub fn Reader.peek(self) -> Text {
+  var ahead = copy @scanner
+  next_token(edit ahead)
+}
+
+fn next_token(edit scanner: scan.Scanner) -> Text {
+  _ = scanner.skip_to_token()
+  word = scanner.eat_chars_while(c => unicode.is_letter(c) or c is '0'..='9' | '_' | '-' | '.')
+  if not word.is_empty() { return word }
+  symbol = scanner.next() else return ""
+  "{symbol}"
+}
+
+// Consumes the token if it comes next, and returns whether it did.
+pub fn Reader.eat(edit self, token: Str) -> Bool {
+  if @peek() != token { return false }
+  _ = next_token(edit @scanner)
+  true
+}
+
+pub fn Reader.demand(edit self, token: Str) {
+  if not @eat(token) { fail @expected("'{token}'") }
+}
+
+// Consumes a noun in the singular or the plural.
+pub fn Reader.demand_noun(edit self, singular: Str) {
+  if not @eat(singular) { @demand("{singular}s") }
+}
+
+pub fn Reader.expected(edit self, what: Str) -> Mistake {
+  token = @peek()
+  found = if token.is_empty() { "the end of the file" } else { "'{token}'" }
+  Mistake { at: @position(), message: "expected {what}, but found {found}" }
+}
+
+pub fn Reader.name(edit self, what: Str) -> Name {
+  at = @position()
+  text = @peek()
+  if not (text.chars.first() is some(initial) and unicode.is_letter(initial)) {
+    fail @expected(what)
+  }
+
+  if reserved.has(text) {
+    fail Mistake { at, message: "expected {what}, but found the reserved word '{text}'" }
+  }
+
+  @demand(text)
+  Name { text, at }
+}
+
+pub fn Reader.is_at_number(self) -> Bool { @peek().get(0) is some('0'..='9' | '-' | '.') }
+
+pub fn Reader.count(edit self) -> Count {
+  digits = @peek()
+  if digits.parse_digits(10) is some(number) and Count.of(number) is some(count) {
+    @demand(digits)
+    return count
+  }
+
+  fail @expected("a whole number from 1 to {max_count.with_commas()}")
+}
+
+pub fn Reader.percentage(edit self) -> Percentage {
+  percentage = Percentage.parse(@peek()) else fail @expected("a percentage from 0% to 100%")
+  @demand(percentage.digits)
+  @demand("%")
+  percentage
+}
