@@ -1,0 +1,66 @@
+import ./quantities { Percentage }
+
+fn mistake_in(text: Str) -> Text {
+  _ = parse(text) catch mistake { return "{mistake.at}: {mistake.message}" }
+  "no mistake"
+}
+
+test "settings replace the defaults" {
+  program = parse("""
+    confidence 99% per sowing
+    germination 85%
+    yield 12 seeds per crossed plant
+    yield 1 seed per selfed plant
+    """)
+  expect program.conditions == Conditions {
+    confidence: Percentage.whole(99),
+    scope: :per_sowing,
+    germination: Percentage.whole(85),
+    seeds_per_crossed_plant: 12,
+    seeds_per_selfed_plant: 1,
+  }
+}
+
+test "a founder has traits and a first season" {
+  program = parse("genes A, B genes C line Wild has A, het B from season 3")
+  expect program.genes.map(gene => gene.text) == ["A", "B", "C"]
+  [:founder(wild)] = program.statements else panic("there's one founder")
+  expect wild.traits.map(each => each.requirement) == [:carrier, :exactly(:het)]
+  expect wild.first_season == 3
+}
+
+test "an expression is a list of steps, over any number of lines" {
+  program = parse("""
+    L = A x (B × C) then backcross to A 3 times selecting G, no H  # clean up
+      then self then select fixed G then cross with D
+    want 2 plants of L
+    """)
+  [:definition(_, expression), :want(2, _)] = program.statements else panic("there are two")
+  expect expression.steps.map(step => step.action) is [
+    :cross(:group(_)),
+    :backcross(:named(_), Repetition { generations: 3, traits: [_, _] }),
+    :selfing(Repetition { generations: 1, traits: [] }),
+    :select([_]),
+    :cross(:named(_)),
+  ]
+}
+
+test "a mistake says where it is and what was expected" {
+  expect mistake_in("L = A x") == "7: expected a line, but found the end of the file"
+  expect mistake_in("L = A x\nwant 1") == "8: expected a line, but found the reserved word 'want'"
+  expect mistake_in("L = (A x B") == "10: expected ')', but found the end of the file"
+  expect mistake_in("lines A") == "0: 'lines' isn't a keyword, and no '=' follows it"
+  expect mistake_in("L = A then sow")
+    == "11: expected 'cross', 'backcross', 'self' or 'select', but found 'sow'"
+  expect mistake_in("L = A then self x B")
+    == "16: after a step, write 'then cross with' or use brackets"
+  expect mistake_in("L = " + "(".repeat(5000))
+    == "0: the brackets nest too deeply; give an inner part a name"
+}
+
+test "a setting has to be in range, and given only once" {
+  expect mistake_in(each("confidence 100%", "confidence 0%"))
+    == "0: the confidence has to be above 0% and below 100%"
+  expect mistake_in("germination 0%") == "0: the germination has to be above 0%"
+  expect mistake_in("confidence 9% confidence 8%") == "14: the confidence is already set"
+}
