@@ -16,6 +16,16 @@ pub fn Requirement.allows(self, genotype: Genotype) -> Bool {
   }
 }
 
+// Returns the requirement as a breeder writes it, or none if it asks nothing.
+pub fn Requirement.written_for(self, gene: Str) -> Text? {
+  match self {
+    :anything => none
+    :carrier => gene
+    :exactly(:absent) => "no {gene}"
+    :exactly(genotype) => "{genotype.name} {gene}"
+  }
+}
+
 // Returns the requirement that's met by the plants that meet both, or none if no plant could.
 pub fn Requirement.combined_with(self, other: Requirement) -> Requirement? {
   claim every genotype: Genotype {
@@ -34,6 +44,19 @@ pub fn Requirement.combined_with(self, other: Requirement) -> Requirement? {
 // The ratio of one gene's genotypes among the plants of a line, such as 1:2:1 in an F2.
 pub type Ratio { absent: Nat, het: Nat, fixed: Nat }
   claim @absent.value() + @het.value() + @fixed.value() > 0
+
+pub Ratio is Shown {
+  fn text(self) -> Text {
+    var shares = List<Text>()
+    for genotype in Genotype.all {
+      share = @share(:exactly(genotype))
+      if share.is_one() { return genotype.name }
+      if not share.is_zero() { shares.push("{share} {genotype.name}") }
+    }
+
+    shares.join(", ")
+  }
+}
 
 pub spec fn Ratio.parts(self, genotype: Genotype) -> Int {
   match genotype {

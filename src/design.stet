@@ -1,0 +1,175 @@
+// Expands a program's expressions into a pedigree that has a line for each generation.
+import ./conditions { Conditions }
+import ./genetics { Genotype, Requirement }
+import ./pedigree { Founder, LineId, Origin, Pedigree, Recipe }
+import ./quantities { Count }
+import ./selection { Impossible }
+import ./syntax { Expression, FounderDeclaration, Operand, Program, Repetition, Step, Trait }
+import ./tokens { Mistake, Name }
+
+pub data Want { line: LineId, plants: Count }
+
+pub data Design {
+  genes: List<Text>,
+  conditions: Conditions,
+  pedigree: Pedigree,
+  wants: List<Want> = [],
+  names: Map<Text, LineId> = Map(),
+  // For each line, the name of the statement that first made it.
+  first_made_by: List<Text> = [],
+}
+
+pub fn expand(program: Program) -> Design {
+  var genes = List<Text>()
+  for gene in program.genes {
+    if genes.has(gene.text) { fail already_declared(gene) }
+    genes.push(gene.text)
+  }
+
+  var design = Design { genes, conditions: program.conditions, pedigree: Pedigree(genes.size) }
+  for statement in program.statements {
+    statement_name: Text = match statement {
+      :founder(founder) => {
+        design.define(founder.name, design.founder_line(founder))
+        founder.name.text
+      }
+      :definition(name, expression) => {
+        design.define(name, design.evaluate(expression))
+        name.text
+      }
+      :want(plants, expression) => {
+        line = design.evaluate(expression)
+        design.wants.push(Want { line, plants })
+        "want"
+      }
+    }
+
+    design.first_made_by.grow_to(design.pedigree.lines.size, statement_name)
+  }
+
+  design
+}
+
+fn already_declared(name: Name) -> Mistake {
+  Mistake { at: name.at, message: "{name.text} is already declared" }
+}
+
+fn Design.define(edit self, name: Name, line: LineId) {
+  if @names.has(name.text) { fail already_declared(name) }
+  @names[name.text] = line
+}
+
+fn Design.founder_line(edit self, founder: FounderDeclaration) -> LineId {
+  genotypes = @requirements(founder.traits).map(requirement => match requirement {
+    :anything => Genotype.absent
+    :carrier => Genotype.fixed  // A line breeds true unless it's declared otherwise.
+    :exactly(genotype) => genotype
+  })
+
+  @unselected(:founder(Founder {
+    name: founder.name.text,
+    genotypes,
+    first_season: founder.first_season,
+  }))
+}
+
+fn Design.evaluate(edit self, expression: Expression) -> LineId {
+  var line = @look_up(expression.start)
+  for step in expression.steps { line = @apply(line, step) }
+  line
+}
+
+fn Design.look_up(edit self, operand: Operand) -> LineId {
+  match operand {
+    :group(inner) => @evaluate(inner.value)
+    :named(name) => @names.get(name.text)
+      else fail Mistake { at: name.at, message: "no line called {name.text} is declared above" }
+  }
+}
+
+fn Design.apply(edit self, line: LineId, step: Step) -> LineId {
+  match step.action {
+    :cross(operand) => {
+      father = @look_up(operand)
+      @unselected(:cross(line, father))
+    }
+    :backcross(operand, repetition) => {
+      parent = @look_up(operand)
+      if not @pedigree.descends_from(line, parent) {
+        fail Mistake {
+          at: step.at,
+          message: "a backcross has to be to an ancestor; for another line, write 'cross with'",
+        }
+      }
+
+      @repeat(line, repetition, mother => :cross(mother, parent))
+    }
+    :selfing(repetition) => @repeat(line, repetition, parent => :selfed(parent))
+    :select(traits) => @select(line, traits, "")
+  }
+}
+
+fn Design.repeat(
+  edit self,
+  start: LineId,
+  repetition: Repetition,
+  offspring_of: fn(LineId) -> Origin,
+) -> LineId {
+  var line = start
+  for generation in 1..=repetition.generations {
+    line = @unselected(offspring_of(line))
+    place = if repetition.generations == 1 {
+      ""
+    } else {
+      " in generation {generation} of {repetition.generations}"
+    }
+
+    line = @select(line, repetition.traits, place)
+  }
+
+  line
+}
+
+fn Design.unselected(edit self, origin: Origin) -> LineId {
+  @pedigree.line_for(Recipe {
+    origin,
+    selection: List.filled(@genes.size, Requirement.anything),
+  }) catch _ {
+    panic("every plant passes a selection that asks nothing")
+  }
+}
+
+// Selecting takes no season. It narrows the line's own selection, and makes no new generation.
+// `place` tells the breeder which generation an error is about.
+fn Design.select(edit self, line: LineId, traits: [Trait], place: Str) -> LineId {
+  recipe = @pedigree.lines[line].recipe
+  added = @requirements(traits)
+  @pedigree.line_for(Recipe {
+    ..recipe,
+    selection: selection.combine(recipe.selection, added),
+  }) catch Impossible { gene } {
+    name = @genes[gene]
+    culprit = traits.first_where(each => each.gene.text == name) else panic("the line was possible")
+    asked = culprit.requirement.written_for(name) else panic("a trait asks for something")
+    fail Mistake {
+      at: culprit.gene.at,
+      message: "can't select {asked}{place}: in these plants {name} is {@pedigree.ratio(line, gene)}",
+    }
+  }
+}
+
+// Returns what the traits ask of each gene.
+fn Design.requirements(self, traits: [Trait]) -> List<Requirement> {
+  var requirements = List.filled(@genes.size, Requirement.anything)
+  for Trait { gene: name, requirement } in traits {
+    gene = @genes.find(name.text)
+      else fail Mistake { at: name.at, message: "{name.text} isn't listed after 'genes'" }
+    if requirements[gene] != :anything {
+      fail Mistake { at: name.at, message: "{name.text} is in this list twice" }
+    }
+
+    requirements[gene] = requirement
+  }
+
+  requirements
+}
