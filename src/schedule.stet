@@ -1,0 +1,106 @@
+// Decides in which seasons each line is made and sown.
+//
+// A line is made once, as early as it can be, and its seed is stored. Barley is an annual, so a
+// line is sown again in each season that needs its plants.
+import ./design { Want }
+import ./pedigree { LineId, Origin, Pedigree, Season }
+import ./quantities { Count }
+
+// Why plants are grown. A line that's crossed with itself is a parent of its offspring twice.
+pub type Purpose = wanted(Count) | parent_of(LineId)
+
+pub data Slot {
+  // The first season in which there's seed to sow. Unless the line is a founder, it's made in the
+  // season before.
+  ready: Season,
+  // This is empty if no wanted line depends on this one.
+  sowings: Map<Season, List<Purpose>> = Map(),
+}
+
+pub spec fn Slot.is_grown_for(self, purpose: Purpose, season: Int) -> Bool {
+  season >= 1 and @sowings.get(season) is some(purposes) and purposes.has(purpose)
+}
+
+spec fn earliest_season(origin: Origin, slots: [Slot]) -> Int? {
+  match origin {
+    :founder(founder) => founder.first_season
+    :cross(mother, father) => max((try slots.get(mother)).ready, (try slots.get(father)).ready) + 1
+    :selfed(parent) => (try slots.get(parent)).ready + 1
+  }
+}
+
+// If the line is ever sown, each of its parents is growing in the season in which it's made.
+spec fn has_parents_growing(slots: [Slot], pedigree: Pedigree, id: Int) -> Bool {
+  slot = slots.get(id) else return false
+  line = pedigree.lines.get(id) else return false
+  slot.sowings.is_empty() or every parent in line.recipe.origin.parents() {
+    parent < slots.size and slots[parent].is_grown_for(:parent_of(id), slot.ready - 1)
+  }
+}
+
+spec fn has_wants(slots: [Slot], wants: [Want]) -> Bool {
+  every want in wants {
+    want.line < slots.size
+      and slots[want.line].is_grown_for(:wanted(want.plants), slots[want.line].ready)
+  }
+}
+
+// Returns a slot for each line of the pedigree.
+pub fn arrange(pedigree: Pedigree, wants: [Want]) -> List<Slot> {
+  claim result.size == pedigree.lines.size
+  claim every id, slot in result {
+    slot.ready == earliest_season(pedigree.lines[id].recipe.origin, result)
+  }
+
+  // Nothing is sown before there's seed of it.
+  claim every slot in result {
+    every season, _ in slot.sowings { season >= slot.ready }
+  }
+
+  claim every id in 0..result.size { has_parents_growing(result, pedigree, id) }
+  claim has_wants(result, wants)
+
+  var slots = List<Slot>()
+  for line in pedigree.lines {
+    ready: Season = match line.recipe.origin {
+      :founder(founder) => founder.first_season
+      :cross(mother, father) => max(slots[mother].ready, slots[father].ready) + 1
+      :selfed(parent) => slots[parent].ready + 1
+    }
+
+    slots.push(Slot { ready })
+  }
+
+  for at, want in wants {
+    invariant has_wants(slots, wants[..at])
+
+    slots[want.line].grow_for(:wanted(want.plants), slots[want.line].ready)
+  }
+
+  for id, line in reverse pedigree.lines {
+    invariant has_wants(slots, wants)
+    invariant every done in id..slots.size { has_parents_growing(slots, pedigree, done) }
+
+    if slots[id].sowings.is_empty() { continue }
+    season = slots[id].ready - 1
+    match line.recipe.origin {
+      :founder(_) => {}
+      :cross(mother, father) => {
+        slots[mother].grow_for(:parent_of(id), season)
+        slots[father].grow_for(:parent_of(id), season)
+      }
+      :selfed(parent) => slots[parent].grow_for(:parent_of(id), season)
+    }
+  }
+
+  slots
+}
+
+fn Slot.grow_for(edit self, purpose: Purpose, season: Season) {
+  claim @is_grown_for(purpose, season)
+  claim every other: Purpose, time: Int {
+    if (old self).is_grown_for(other, time) { @is_grown_for(other, time) }
+  }
+
+  @sowings.get_or_insert(season, []).push(purpose)
+}
