@@ -1,0 +1,153 @@
+// Works backward from the wanted plants to the seeds and plants that each generation needs.
+import ./conditions { Conditions }
+import ./design { Design }
+import ./fraction { Fraction }
+import ./odds
+import ./pedigree { Line, LineId, Pedigree, Season }
+import ./quantities { Count }
+import ./schedule { Purpose, Slot }
+
+pub data Plan {
+  // Each list has an item for each line of the pedigree.
+  slots: List<Slot>,
+  work: List<Work>,
+  // How many sowings could fall short.
+  risky_sowings: Size,
+}
+
+pub data Work {
+  sowings: Map<Season, Sowing> = Map(),
+  // The seed for all the sowings, which is harvested at once or is a founder's stock.
+  seeds: Int = 0,
+  parents: Map<LineId, Parent> = Map(),
+}
+
+pub data Sowing { seeds: Count, keep: Count, uses: List<Use> }
+
+// Each use has plants of its own.
+pub data Use { purpose: Purpose, plants: Count }
+
+// If `is_mixed`, each plant gives only one seed.
+pub data Parent { plants: Count, is_mixed: Bool }
+
+// The line needs more seeds or plants than a Count holds.
+pub data TooMany { line: LineId }
+
+pub fn make(design: Design) -> Plan {
+  slots = schedule.arrange(design.pedigree, design.wants)
+  lines = design.pedigree.lines
+  conditions = design.conditions
+
+  var risky_sowings: Size = 0
+  for id, line in lines {
+    if not chance_per_seed(line, conditions).is_one() { risky_sowings += slots[id].sowings.size }
+  }
+
+  risk = risk_per_sowing(conditions, risky_sowings)
+  selected_later = genes_selected_from(design.pedigree, slots)
+  var work = List.filled(lines.size, Work {})
+  for id, line in reverse lines {
+    if slots[id].sowings.is_empty() { continue }
+    sowings = count_sowings(id, slots[id], work, chance_per_seed(line, conditions), risk)
+    seeds = total(id, sowings.values().map(sowing => sowing.seeds))
+    work[id] = Work {
+      sowings,
+      seeds,
+      parents: count_parents(design, id, seeds, selected_later[id]),
+    }
+  }
+
+  Plan { slots, work, risky_sowings }
+}
+
+// The chance that a seed comes up and qualifies.
+fn chance_per_seed(line: Line, conditions: Conditions) -> Fraction {
+  line.generation.qualifying.times(conditions.germination.fraction)
+}
+
+// The chance that any sowing falls short is at most the sum of their risks, so for the whole plan
+// they split the risk equally.
+fn risk_per_sowing(conditions: Conditions, risky_sowings: Size) -> Fraction {
+  risk = conditions.confidence.fraction.complement() else panic("a percentage is at most 100")
+  match conditions.scope {
+    :whole_plan if risky_sowings > 1 => risk.times(Fraction.of(1, risky_sowings))
+    :whole_plan | :per_sowing => risk
+  }
+}
+
+// Returns, for each line that's sown, the genes that are selected in it or in any descendant.
+fn genes_selected_from(pedigree: Pedigree, slots: [Slot]) -> List<Set<Size>> {
+  var selected = List.filled(pedigree.lines.size, Set<Size>())
+  for id, line in reverse pedigree.lines {
+    if slots[id].sowings.is_empty() { continue }
+    for gene, requirement in line.recipe.selection {
+      if requirement != :anything { selected[id].add(gene) }
+    }
+
+    for parent in line.recipe.origin.parents() { selected[parent].add_all(selected[id]) }
+  }
+
+  selected
+}
+
+// `work` has to be complete for the line's offspring.
+fn count_sowings(
+  id: LineId,
+  slot: Slot,
+  work: [Work],
+  chance: Fraction,
+  risk: Fraction,
+) -> Map<Season, Sowing> {
+  var sowings = Map<Season, Sowing>()
+  for season, purposes in slot.sowings {
+    uses = purposes.map(purpose => Use { purpose, plants: plants_for(id, purpose, work) })
+    keep = total(id, uses.map(use => use.plants))
+    seeds = odds.seeds_to_sow(keep, chance, risk) else fail TooMany { line: id }
+    sowings[season] = Sowing { seeds, keep, uses }
+  }
+
+  sowings
+}
+
+fn plants_for(id: LineId, purpose: Purpose, work: [Work]) -> Count {
+  match purpose {
+    :wanted(plants) => plants
+    :parent_of(offspring) => work[offspring].parents[id].plants
+  }
+}
+
+fn total(id: LineId, counts: [Count]) -> Count {
+  require not counts.is_empty()
+
+  var sum = counts[0]
+  for count in counts[1..] { sum = Count.of(sum + count) else fail TooMany { line: id } }
+  sum
+}
+
+// A sowing count is only right if its seeds qualify independently. Siblings don't if their parent
+// could have any of several genotypes, since one unlucky parent spoils them all. So where that
+// affects a later selection, each seed comes from a different plant, as in single-seed descent.
+fn count_parents(
+  design: Design,
+  id: LineId,
+  seeds: Count,
+  selected_later: Set<Size>,
+) -> Map<LineId, Parent> {
+  origin = design.pedigree.lines[id].recipe.origin
+  seeds_per_plant = if origin is :selfed(_) {
+    design.conditions.seeds_per_selfed_plant
+  } else {
+    design.conditions.seeds_per_crossed_plant
+  }
+
+  var parents = Map<LineId, Parent>()
+  for parent in origin.parents() {
+    is_mixed = selected_later.any(gene => design.pedigree.ratio(parent, gene).is_mixed())
+    parents[parent] = Parent {
+      plants: if is_mixed { seeds } else { seeds.ceil_div(seeds_per_plant) },
+      is_mixed,
+    }
+  }
+
+  parents
+}
