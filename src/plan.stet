@@ -1,9 +1,11 @@
 // Works backward from the wanted plants to the seeds and plants that each generation needs.
+part plan_rules
+
 import ./conditions { Conditions }
 import ./design { Design }
 import ./fraction { Fraction }
 import ./odds
-import ./pedigree { Line, LineId, Pedigree, Season }
+import ./pedigree { Line, LineId, Origin, Pedigree, Season }
 import ./quantities { Count }
 import ./schedule { Purpose, Slot }
 
@@ -34,6 +36,45 @@ pub data Parent { plants: Count, is_mixed: Bool }
 pub data TooMany { line: LineId }
 
 pub fn make(design: Design) -> Plan {
+  claim if succeeds {
+    result.slots == schedule.arrange(design.pedigree, design.wants)
+  }
+
+  claim if succeeds { result.work.size == design.pedigree.lines.size }
+  claim if succeeds {
+    every line_work in result.work { line_work.adds_up() }
+  }
+
+  // Nothing is sown before there's seed of it.
+  claim if succeeds {
+    every id, line_work in result.work {
+      every season, _ in line_work.sowings { season >= result.slots[id].ready }
+    }
+  }
+
+  claim if succeeds {
+    every id, line in design.pedigree.lines {
+      result.work[id].sowings.is_empty() or result.has_parents_for(id, line.recipe.origin)
+    }
+  }
+
+  claim if succeeds {
+    every id, line in design.pedigree.lines {
+      result.work[id].sowings.is_empty()
+        or result.work[id].can_be_harvested(line.recipe.origin, design.conditions)
+    }
+  }
+
+  claim if succeeds {
+    every want in design.wants {
+      result.work[want.line].sets_aside(
+        want.plants,
+        :wanted(want.plants),
+        result.slots[want.line].ready,
+      )
+    }
+  }
+
   slots = schedule.arrange(design.pedigree, design.wants)
   lines = design.pedigree.lines
   conditions = design.conditions
@@ -47,6 +88,21 @@ pub fn make(design: Design) -> Plan {
   selected_later = genes_selected_from(design.pedigree, slots)
   var work = List.filled(lines.size, Work {})
   for id, line in reverse lines {
+    invariant work.size == lines.size
+    invariant every line_work in work { line_work.adds_up() }
+    invariant every other, line_work in work {
+      if other < id or slots[other].sowings.is_empty() { line_work.sowings.is_empty() }
+    }
+
+    invariant every done in id..lines.size {
+      follows_slot(work[done].sowings, done, slots[done], work)
+    }
+
+    invariant every done in id..lines.size {
+      work[done].sowings.is_empty()
+        or work[done].can_be_harvested(lines[done].recipe.origin, conditions)
+    }
+
     if slots[id].sowings.is_empty() { continue }
     sowings = count_sowings(id, slots[id], work, chance_per_seed(line, conditions), risk)
     seeds = total(id, sowings.values().map(sowing => sowing.seeds))
@@ -57,7 +113,18 @@ pub fn make(design: Design) -> Plan {
     }
   }
 
-  Plan { slots, work, risky_sowings }
+  prove every id in 0..lines.size { has_every_use(id, slots[id], work) } by {
+    purposes_become_uses(id, slots[id], work)
+  }
+
+  plan = Plan { slots, work, risky_sowings }
+  prove every id, line in lines {
+    if not plan.slots[id].sowings.is_empty() { plan.has_parents_for(id, line.recipe.origin) }
+  } by {
+    parents_are_set_aside(plan, id, line.recipe.origin)
+  }
+
+  plan
 }
 
 // The chance that a seed comes up and qualifies.
@@ -98,6 +165,11 @@ fn count_sowings(
   chance: Fraction,
   risk: Fraction,
 ) -> Map<Season, Sowing> {
+  claim if succeeds { follows_slot(result, id, slot, work) }
+  claim if succeeds {
+    every _, sowing in result { sowing.adds_up() }
+  }
+
   var sowings = Map<Season, Sowing>()
   for season, purposes in slot.sowings {
     uses = purposes.map(purpose => Use { purpose, plants: plants_for(id, purpose, work) })
@@ -112,15 +184,22 @@ fn count_sowings(
 fn plants_for(id: LineId, purpose: Purpose, work: [Work]) -> Count {
   match purpose {
     :wanted(plants) => plants
-    :parent_of(offspring) => work[offspring].parents[id].plants
+    :parent_of(offspring) => {
+      if offspring <= id { panic("a line comes after its parents") }
+      work[offspring].parents[id].plants
+    }
   }
 }
 
 fn total(id: LineId, counts: [Count]) -> Count {
   require not counts.is_empty()
+  claim if succeeds { result == counts.sum() }
 
   var sum = counts[0]
-  for count in counts[1..] { sum = Count.of(sum + count) else fail TooMany { line: id } }
+  for at in 1..counts.size {
+    sum = Count.of(sum + counts[at]) else fail TooMany { line: id }
+  }
+
   sum
 }
 
@@ -133,6 +212,13 @@ fn count_parents(
   seeds: Count,
   selected_later: Set<Size>,
 ) -> Map<LineId, Parent> {
+  claim every parent in design.pedigree.lines[id].recipe.origin.parents() {
+    result.get(parent) is some(needed)
+      and needed.plants
+          * needed.seeds_each(design.pedigree.lines[id].recipe.origin, design.conditions)
+        >= seeds
+  }
+
   origin = design.pedigree.lines[id].recipe.origin
   seeds_per_plant = if origin is :selfed(_) {
     design.conditions.seeds_per_selfed_plant
