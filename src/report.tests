@@ -1,0 +1,68 @@
+import ./helpers { design_of }
+
+fn report_for(statements: Str) -> Text {
+  design = design_of(statements)
+  write(design, plan.make(design))
+}
+
+test "a whole report" {
+  expect report_for("L = F1 x Farm then select A then self selecting fixed A  want 1 plant of L")
+    == """
+      The whole plan succeeds with at least 95% confidence, over 2 sowings left to chance.
+      It assumes 100% germination, 20 seeds per crossed plant and 100 per selfed plant.
+
+      Line  Seeds  From         Genes of the plants kept
+      Farm      2  stock        none
+      Wild      1  stock        A fixed; B fixed
+      F1        1  Farm x Wild  A het; B het
+      L:1       6  F1 x Farm    A het; B 1/2 absent, 1/2 het
+      L        13  L:1 selfed   A fixed; B 5/8 absent, 1/4 het, 1/8 fixed
+
+      Season 1
+        Sow 1 seed of Farm.
+        Sow 1 seed of Wild.
+        Cross Farm (1 plant) x Wild (1 plant). Harvest 1 seed of F1.
+
+      Season 2
+        Sow 1 seed of Farm.
+        Sow 1 seed of F1.
+        Cross F1 (1 plant) x Farm (1 plant). Harvest 6 seeds of L:1.
+
+      Season 3
+        Sow 6 seeds of L:1. Select A (1/2 qualify). Keep 1 plant.
+        Self L:1 (1 plant). Harvest 13 seeds of L.
+
+      Season 4
+        Sow 13 seeds of L. Select fixed A (1/4 qualify). Keep 1 plant.
+        Done: 1 plant of L.
+
+      """
+}
+
+test "a shared line shows all its names and uses, and is crossed once" {
+  report = report_for("Again = Farm x Wild  want 2 plants of F1  want 1 plant of Again then self")
+  expect report.contains("F1 = Again") and report.count("Cross ") == 1
+  expect report.contains("Sow 3 seeds of F1. Keep 3 plants: 2 wanted, 1 for want:1.\n")
+  expect report.starts_with("No sowing is left to chance.\n")
+}
+
+test "single-seed descent is spelled out" {
+  expect report_for("F3 = F1 then self 2 times then select fixed A  want 1 plant of F3")
+    .contains("Self F3:1 (7 plants, one seed from each). Harvest 7 seeds of F3.\n")
+}
+
+test "seasons with no work are left out" {
+  report = report_for("line Late from season 900000000000  want 1 plant of F1 x Late")
+  expect report.lines().filter(line => line.starts_with("Season"))
+    == ["Season 1", "Season 900000000000", "Season 900000000001"]
+}
+
+test "a selection from a founder says whose seed it is" {
+  expect report_for("Checked = Wild then select A  want 1 plant of Checked")
+    .contains("stock of Wild")
+}
+
+test "a confidence per sowing isn't passed off as the whole plan's" {
+  expect report_for("confidence 99.5% per sowing  want 1 plant of F1 x Farm then select A")
+    .starts_with("Each sowing by itself succeeds with at least 99.5% confidence")
+}
