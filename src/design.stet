@@ -16,7 +16,7 @@ pub data Design {
   wants: List<Want> = [],
   names: Map<Text, LineId> = Map(),
   // For each line, the name of the statement that first made it.
-  first_made_by: List<Text> = [],
+  first_made_by: List<Name> = [],
 }
 
 pub fn expand(program: Program) -> Design {
@@ -28,19 +28,19 @@ pub fn expand(program: Program) -> Design {
 
   var design = Design { genes, conditions: program.conditions, pedigree: Pedigree(genes.size) }
   for statement in program.statements {
-    statement_name: Text = match statement {
+    statement_name = match statement {
       :founder(founder) => {
         design.define(founder.name, design.founder_line(founder))
-        founder.name.text
+        founder.name
       }
       :definition(name, expression) => {
         design.define(name, design.evaluate(expression))
-        name.text
+        name
       }
-      :want(plants, expression) => {
+      :want(at, plants, expression) => {
         line = design.evaluate(expression)
         design.wants.push(Want { line, plants })
-        "want"
+        Name { text: "want", at }
       }
     }
 

@@ -25,7 +25,7 @@ fn label_lines(design: Design, plan: Plan) -> Map<LineId, Text> {
     if first_names.get(id) is some(name) {
       labels[id] = name
     } else {
-      statement = design.first_made_by[id]
+      statement = design.first_made_by[id].text
       numbers.increment(statement)
       labels[id] = "{statement}:{numbers[statement]}"
     }

@@ -13,7 +13,7 @@ pub data Program {
 pub type Statement =
   | founder(FounderDeclaration)
   | definition(Name, Expression)
-  | want(Count, Expression)
+  | want(at: Size, plants: Count, Expression)
 
 pub data FounderDeclaration { name: Name, traits: List<Trait>, first_season: Count }
 
@@ -99,11 +99,12 @@ fn parse_setting(edit reader: Reader, edit conditions: Conditions) -> Text? {
 fn parse_statement(edit reader: Reader) -> Statement {
   if reader.eat("line") { return :founder(parse_founder(edit reader)) }
 
+  at = reader.position()
   if reader.eat("want") {
     plants = reader.count()
     reader.demand_noun("plant")
     reader.demand("of")
-    return :want(plants, parse_expression(edit reader))
+    return :want(at, plants, parse_expression(edit reader))
   }
 
   name = reader.name("a statement")

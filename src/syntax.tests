@@ -35,7 +35,7 @@ test "an expression is a list of steps, over any number of lines" {
       then self then select fixed G then cross with D
     want 2 plants of L
     """)
-  [:definition(_, expression), :want(2, _)] = program.statements else panic("there are two")
+  [:definition(_, expression), :want(_, 2, _)] = program.statements else panic("there are two")
   expect expression.steps.map(step => step.action) is [
     :cross(:group(_)),
     :backcross(:named(_), Repetition { generations: 3, traits: [_, _] }),

@@ -1,0 +1,24 @@
+// Turns a breeding program's text into its plan's text. Nothing here uses a port.
+import ./design
+import ./plan { TooMany }
+import ./quantities { max_count }
+import ./report
+import ./syntax
+import ./tokens { Mistake }
+
+pub fn compile(source: Str) -> Text fails Mistake {
+  expanded = design.expand(syntax.parse(source))
+  if expanded.wants.is_empty() {
+    fail Mistake { at: source.size, message: "nothing is wanted; add 'want 1 plant of' and a line" }
+  }
+
+  counted = plan.make(expanded) catch TooMany { line } {
+    statement = expanded.first_made_by[line]
+    fail Mistake {
+      at: statement.at,
+      message: "a generation of {statement.text} needs more than {max_count.with_commas()} seeds",
+    }
+  }
+
+  report.write(expanded, counted)
+}
