@@ -1,3 +1,4 @@
+import ./glasshouse { Growth, follow }
 import ./model { Model, Steps, total }
 
 fn model_of(steps: Steps) -> Model {
@@ -45,4 +46,55 @@ test "the printed fraction and last season are the model's" (steps: Steps) {
     denominator = all.div_rem(common)?.quotient else panic("some plant is kept")
     expect last_season.contains("({numerator}/{denominator} qualify)")
   }
+}
+
+type Few = Int where 1 <= it <= 4
+
+// Any error in the odds is then far likelier to fail the test than bad luck is.
+const nearly_certain = "confidence 99.9999999%"
+
+test "a glasshouse that follows the plan gets the wanted plants" (
+  steps: Steps,
+  wants: [(Few, Few); 2],
+  has_losses: Bool,
+  seeds_per_plant: (Few, Few),
+  seed: u64,
+) {
+  growth = Growth {
+    germination_percent: if has_losses { 90 } else { 100 },
+    seeds_per_cross: 5 * seeds_per_plant.0,
+    seeds_per_selfing: 7 * seeds_per_plant.1,
+  }
+
+  model = model_of(steps)
+  var source = """
+    {model.source}{nearly_certain}
+    germination {growth.germination_percent}%
+    yield {growth.seeds_per_cross} seeds per crossed plant
+    yield {growth.seeds_per_selfing} seeds per selfed plant
+    """
+  for (plants, back) in wants {
+    source.add("\nwant {plants} plants of L{max(model.lines.size - back, 0)}")
+  }
+
+  expect follow(compile(source), growth, seed) == wants[0].0 + wants[1].0
+}
+
+test "over many tries, a plan succeeds about as often as it promises, and no less" {
+  expression = each(
+    "L0 x L1 then backcross to L0 3 times selecting A, no B then self selecting fixed A",
+    "L2 x L2 then select A, B then self selecting het A",
+    "L2 then self 3 times then select fixed A, fixed B",
+    "(L2 x L0 x L0) x (L2 x L0) then select fixed A",
+  )
+
+  plan = compile("{Model().source}confidence 80%  want 2 plants of {expression}")
+  growth = Growth { germination_percent: 100, seeds_per_cross: 20, seeds_per_selfing: 100 }
+  var successes = 0
+  for seed in 0..2000 {
+    if follow(plan, growth, u64(seed)) == 2 { successes += 1 }
+  }
+
+  // At exactly 80%, the count would be 1,600 with a standard deviation of 18.
+  expect 1600 - 3 * 18 <= successes <= 1800
 }

@@ -1,0 +1,134 @@
+// A simulated glasshouse, which follows a plan's printed work lists with random gametes. It knows
+// only the model's founders, and panics if it's told to do something that it can't.
+import random
+import ./model { Plant, founder_plants, founder_seasons }
+
+pub data Growth { germination_percent: Int, seeds_per_cross: Int, seeds_per_selfing: Int }
+
+type Glasshouse {
+  growth: Growth,
+  rng: random.Rng,
+  season: Int = 0,
+  // The founder that a line's seed is taken from.
+  stocks: Map<Text, Int> = Map(),
+  seed: Map<Text, List<Plant>> = Map(),
+  // This season's plants that haven't been used yet.
+  growing: Map<Text, List<Plant>> = Map(),
+  // Seed that can't be sown until a later season.
+  ripening: Map<Text, List<Plant>> = Map(),
+  delivered: Int = 0,
+}
+
+// Returns how many wanted plants were delivered, or none if a sowing fell short.
+pub fn follow(plan: Str, growth: Growth, seed: u64) -> Int? {
+  var house = Glasshouse { growth, rng: random.new(seed) }
+  for line in plan.lines() {
+    words = line.words().map(word => copy word.trim_chars(punctuation))
+    match words {
+      ["Season", number] => house.start_season(number_in(number))
+      ["Sow", count, _, "of", label, ..] => {
+        if not house.sow(label, number_in(count), words[5..]) { return none }
+      }
+      ["Cross", ..] | ["Self", ..] => house.pollinate(words)
+      ["Done", count, _, "of", label] =>
+        house.delivered += house.use_plants(label, number_in(count)).size
+      [label, ..] if words.has("stock") => {
+        founder = if words.has("of") {
+          words[(words.find("of") else panic("found")) + 1]
+        } else {
+          label
+        }
+
+        house.stocks[label] = number_in(founder[1..])
+      }
+      else => {}
+    }
+  }
+
+  house.delivered
+}
+
+const punctuation = ascii_set(".,:()")
+
+fn number_in(word: Str) -> Int {
+  word.replace(",", "").to_int() else panic("{word} is a number")
+}
+
+fn Glasshouse.start_season(edit self, season: Int) {
+  if season <= @season { panic("the seasons are in order") }
+  @season = season
+  @growing.clear()
+  for label, seeds in @ripening { @seed[label] = seeds }
+  @ripening.clear()
+}
+
+fn Glasshouse.sow(edit self, label: Str, count: Int, instructions: [Text]) -> Bool {
+  var plants = List<Plant>()
+  for plant in @take_seed(label, count) {
+    if @rng.below(100) < @growth.germination_percent and qualifies(plant, instructions) {
+      plants.push(plant)
+    }
+  }
+
+  keep = if instructions.find("Keep") is some(at) { number_in(instructions[at + 1]) } else { count }
+  if plants.size < keep { return false }
+  plants.truncate(keep)
+  @growing[label] = plants
+  true
+}
+
+fn Glasshouse.take_seed(edit self, label: Str, count: Int) -> List<Plant> {
+  if @stocks.get(label) is some(founder) {
+    if @season < founder_seasons[founder] { panic("{label} has arrived") }
+    return List.filled(count, founder_plants[founder])
+  }
+
+  edit packet = @seed.get(label) else panic("{label} was harvested in an earlier season")
+  if packet.size < count { panic("there's enough seed of {label}") }
+  packet.split_off(packet.size - count)
+}
+
+fn qualifies(plant: Plant, instructions: [Text]) -> Bool {
+  for gene, name in ["A", "B"] {
+    at = instructions.find(name) else continue
+    copies = plant.copies(gene)
+    is_met = match instructions[at - 1] {
+      "no" => copies == 0
+      "het" => copies == 1
+      "fixed" => copies == 2
+      else => copies > 0
+    }
+
+    if not is_met { return false }
+  }
+
+  true
+}
+
+fn Glasshouse.use_plants(edit self, label: Str, count: Int) -> List<Plant> {
+  edit plants = @growing.get(label) else panic("{label} is growing")
+  if plants.size < count { panic("enough plants of {label} were kept") }
+  plants.split_off(plants.size - count)
+}
+
+fn Glasshouse.pollinate(edit self, words: [Text]) {
+  [.., "Harvest", count, _, "of", label] = words else panic("the job ends with a harvest")
+  mothers = @use_plants(words[1], number_in(words[2]))
+  (fathers, seeds_each) = if words.find("x") is some(at) {
+    (@use_plants(words[at + 1], number_in(words[at + 2])), @growth.seeds_per_cross)
+  } else {
+    (mothers, @growth.seeds_per_selfing)
+  }
+
+  seeds = number_in(count)
+  if seeds > seeds_each * min(mothers.size, fathers.size) { panic("the plants give enough seed") }
+  if @seed.has(label) or @ripening.has(label) { panic("{label} is only made once") }
+  var harvest = List<Plant>()
+  for index in 0..seeds {
+    egg = mothers[index % mothers.size].gamete(@rng.below(4))
+    pollen = fathers[index % fathers.size].gamete(@rng.below(4))
+    harvest.push(Plant { egg, pollen })
+  }
+
+  @ripening[label] = harvest
+}
