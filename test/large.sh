@@ -1,0 +1,33 @@
+#!/bin/sh
+# Runs programs far larger than a breeding group's through the built program, $PROGRAM.
+set -eu
+
+# 2,000 wanted lines, from 10 varieties, 200 wild accessions and 50 genes.
+awk 'BEGIN {
+  for (gene = 0; gene < 50; gene++) print "genes G" gene
+  for (farm = 0; farm < 10; farm++) print "line V" farm
+  for (wild = 0; wild < 200; wild++) {
+    good = "G" wild % 50
+    bad = "G" (wild + 7) % 50
+    print "line W" wild " has " good ", " bad
+    for (farm = 0; farm < 10; farm++) {
+      print "want 5 plants of V" farm " x W" wild
+      print "  then backcross to V" farm " 4 times selecting " good ", no " bad
+      print "  then self selecting fixed " good
+    }
+  }
+}' > wide.cross
+"$PROGRAM" wide.cross > wide.plan
+test "$(grep -c '^  Done: 5 plants' wide.plan)" = 2000
+test "$(grep -c '^Season' wide.plan)" = 7
+
+founders='genes G  line Farm  line Wild has G'
+
+echo "$founders  want 1 plant of Farm x Wild then backcross to Farm 2000 times selecting G" > deep.cross
+"$PROGRAM" deep.cross > deep.plan
+test "$(grep -c '^Season' deep.plan)" = 2002
+
+# The normal approximation gives about 4,000,180,200.
+echo "$founders  want 1000000000 plants of Farm x Wild then self selecting fixed G" > many.cross
+"$PROGRAM" many.cross > many.plan
+grep -q 'Sow 4,000,180,187 seeds' many.plan
