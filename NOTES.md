@@ -2,7 +2,7 @@
 
 ## Open questions about the spec
 - **Is the confidence for the whole plan, or for each sowing?** It's taken to be for the whole plan,
-  since five sowings at 95% each can all succeed as seldom as 77% of the time.
+  since five sowings at 95% each all succeed only 77% of the time. `per sowing` gives the other.
 - **Is `A x B` the same line as `B x A`?** It's taken not to be, since the mother gives the cytoplasm.
 - **How are genes seen?** It's assumed that markers tell 0, 1 and 2 copies apart before flowering,
   so a plant is selected and crossed in the same season.
@@ -19,3 +19,21 @@
    asked for.
 6. The plan never has me sow seed that it didn't have me harvest, or use plants that it didn't have
    me keep.
+
+## Other rules
+- A line is made once, in the first season that its parents allow, and its seed is stored without
+  loss. Plants last one season, so a line is sown and selected again in each season that needs it.
+- A wanted line is grown in the first season that it can be. Lines that nothing wanted depends on
+  aren't grown, but their mistakes are still errors.
+- Each use of a line has plants of its own, including the wanted plants and each side of `A x A`.
+- The whole plan's risk is split equally among the sowings that could fall short. Each sowing gets
+  the fewest seeds that meet its part, so the plan's real chance can be above the confidence.
+- Selections match if they ask the same of each gene, in any order or grouping. `A` and `het A` don't
+  match, even where they'd keep the same plants, and nor do `A` and no selection.
+- In a backcross, the recurrent parent gives the pollen.
+- A shared line goes by its first name. One with no name is numbered after the statement that first
+  made it, as in `Rust:2` or `want:1`.
+- In the table of lines, a fraction beside a gene is the chance for any one plant. The confidence
+  covers only the genes that are selected.
+- Only the first mistake is reported, and then no plan is printed.
+- Counts go up to 10^18, and brackets nest up to about 1,000 deep. Beyond those it's an error.

@@ -27,7 +27,7 @@ echo "$founders  want 1 plant of Farm x Wild then backcross to Farm 2000 times s
 "$PROGRAM" deep.cross > deep.plan
 test "$(grep -c '^Season' deep.plan)" = 2002
 
-# The normal approximation gives about 4,000,180,200.
+# The normal approximation gives about 4,000,180,189.
 echo "$founders  want 1000000000 plants of Farm x Wild then self selecting fixed G" > many.cross
 "$PROGRAM" many.cross > many.plan
 grep -q 'Sow 4,000,180,187 seeds' many.plan
