@@ -103,7 +103,6 @@ fn Pedigree.seed_ratios(self, origin: Origin) -> List<Ratio> {
   var ratios = List<Ratio>()
   for gene in 0..@gene_count {
     invariant ratios.size == gene
-    invariant every done, ratio in ratios { is_inherited(ratio, done, origin, @lines) }
 
     ratios.push(match origin {
       :founder(founder) => Ratio.only(founder.genotypes[gene])

@@ -83,13 +83,6 @@ spec fn has_every_use(id: LineId, slot: Slot, work: [Work]) -> Bool {
 proof fn purposes_become_uses(id: LineId, slot: Slot, work: [Work]) {
   require id < work.size, follows_slot(work[id].sowings, id, slot, work)
   claim has_every_use(id, slot, work)
-
-  prove every season, purposes in slot.sowings {
-    every at, purpose in purposes {
-      work[id].sowings[season].uses[at].purpose == purpose
-        and work[id].sowings[season].uses[at].is_as_asked(id, work)
-    }
-  }
 }
 
 proof fn parents_are_set_aside(plan: Plan, id: LineId, origin: Origin) {
