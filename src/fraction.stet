@@ -35,7 +35,12 @@ pub fn Fraction.of(numerator: Int, denominator: Int) -> Fraction {
 
 pub fn Fraction.is_zero(self) -> Bool { @numerator.is_zero() }
 
-pub fn Fraction.is_one(self) -> Bool { @numerator == @denominator }
+pub fn Fraction.is_one(self) -> Bool {
+  claim result == @equals(1, 1)
+
+  proof @numerator.equals_by_value(@denominator)
+  @numerator == @denominator
+}
 
 pub fn Fraction.times(self, other: Fraction) -> Fraction {
   claim result.equals(
