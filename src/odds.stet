@@ -78,6 +78,19 @@ fn Goal.is_met_by(self, seeds: Count) -> Bool {
   proved require @seed.is_uncertain()
   claim result == @is_within_risk(seeds)
 
+  // With even odds, winning a majority of an odd number of seeds is as likely as losing it. That's
+  // a tie at 50% confidence however many seeds there are, and rounded sums can't decide a tie.
+  if @seed.in_favor == @seed.against and seeds == 2 * @keep - 1 {
+    spec ways = @seed.in_favor.value()
+    proof binomial.tails_add_up(ways, ways, seeds, @keep)
+    proof scaling_keeps_order(
+      @risk.against.value(),
+      @risk.in_favor.value(),
+      binomial.shortfalls(ways, ways, seeds, @keep),
+    )
+    return @accepts(nat(1), nat(1))
+  }
+
   exact_bits_per_seed = @seed.in_favor.add(@seed.against).bit_length()
   var bits: Size = 128
   while bits / exact_bits_per_seed < seeds {

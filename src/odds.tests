@@ -21,6 +21,19 @@ test "a risk that's met exactly is met, and one that's missed by a hair isn't" {
   expect seeds_to_sow(1000, one_in(2), one_in(2)) == 1999
 }
 
+test "a large sowing that ties at 50% is counted without its exact terms" {
+  expect seeds_to_sow(1_000_000, one_in(2), one_in(2)) == 1_999_999
+  expect seeds_to_sow(1_000_000, one_in(2), Fraction.of(499_999, 1_000_000)) == 2_000_000
+}
+
+test "a tie is decided when many terms add up to it" {
+  // Of the 3^100 outcomes of 100 seeds, 2^100 have no plant, 100 * 2^99 one, and 4,950 * 2^98 two.
+  shortfalls = nat(2).pow(98).mul(nat(4 + 200 + 4950))
+  outcomes = nat(3).pow(100)
+  expect seeds_to_sow(3, one_in(3), Fraction(shortfalls, outcomes)) == 100
+  expect seeds_to_sow(3, one_in(3), Fraction(shortfalls, outcomes.add(nat(1)))) == 101
+}
+
 test "a very rare plant" {
   // This is ln(1/20) / ln(1 - 1/4^20) rounded up, worked out separately to 60 digits.
   expect seeds_to_sow(1, one_in(1 << 40), one_in(20)) == 3_293_842_468_475
