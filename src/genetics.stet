@@ -81,6 +81,14 @@ pub spec fn Ratio.is_in_proportion(self, absent: Int, het: Int, fixed: Int) -> B
     and @parts(:fixed) * total == fixed * @all_parts()
 }
 
+pub proof fn proportion_keeps_zeros(ratio: Ratio, parts: fn(Genotype) -> Int) {
+  require ratio.is_in_proportion(parts(:absent), parts(:het), parts(:fixed))
+  claim every genotype: Genotype { (ratio.parts(genotype) > 0) == (parts(genotype) > 0) } by {
+    scaling_keeps_order(0, ratio.parts(genotype), sum_over_genotypes(parts))
+    scaling_keeps_order(0, parts(genotype), ratio.all_parts())
+  }
+}
+
 fn Ratio.in_lowest_terms(absent: Nat, het: Nat, fixed: Nat) -> Ratio {
   proved require absent.value() + het.value() + fixed.value() > 0
   claim result.is_in_proportion(absent.value(), het.value(), fixed.value())

@@ -74,6 +74,29 @@ spec fn kept_ratio(lines: [Line], id: Int, gene: Int) -> Ratio? {
   (try lines.get(id)).generation.kept.get(gene)
 }
 
+// For each gene, some seed from the recipe's parents has a genotype that its selection allows.
+pub spec fn Pedigree.can_produce(self, recipe: Recipe) -> Bool {
+  every gene, requirement in recipe.selection {
+    any genotype: Genotype {
+      requirement.allows(genotype) and @can_give(recipe.origin, gene, genotype)
+    }
+  }
+}
+
+// Some of the parent plants that were kept have this child in their Punnett square.
+pub spec fn Pedigree.can_give(self, origin: Origin, gene: Int, child: Genotype) -> Bool {
+  match origin {
+    :founder(founder) => founder.genotypes.get(gene) == child
+    :cross(mother, father) => {
+      kept_ratio(@lines, mother, gene) is some(mothers)
+        and kept_ratio(@lines, father, gene) is some(fathers)
+        and genetics.crossed_parts(mothers, fathers, child) > 0
+    }
+    :selfed(parent) => kept_ratio(@lines, parent, gene) is some(parents)
+      and genetics.selfed_parts(parents, child) > 0
+  }
+}
+
 pub fn Pedigree.new(gene_count: Size) -> Pedigree { Pedigree { gene_count } }
 
 // Returns the line with this recipe, and adds it if it's new. Fails with selection.Impossible if
@@ -82,9 +105,18 @@ pub fn Pedigree.line_for(edit self, recipe: Recipe) -> LineId {
   require recipe.origin.has_parents_before(@lines.size), recipe.selection.size == @gene_count
   claim if succeeds { result < @lines.size and @lines[result].recipe == recipe }
   claim @lines.size >= old @lines.size and @lines[..old @lines.size] == old @lines
+  claim @gene_count == old @gene_count
+  claim succeeds == (old self).can_produce(recipe)
+  claim if fails { identical(self, old self) }
 
-  if @ids.get(recipe) is some(known) { return known }
-  generation = selection.select(@seed_ratios(recipe.origin), recipe.selection)
+  if @ids.get(recipe) is some(known) {
+    proof possible_if_parents_can_produce(self, recipe, @lines[known].generation.sown)
+    return known
+  }
+
+  sown = @seed_ratios(recipe.origin)
+  proof possible_if_parents_can_produce(self, recipe, sown)
+  generation = selection.select(sown, recipe.selection)
   id = @lines.size
   @lines.push(Line { recipe, generation })
   @ids[recipe] = id
@@ -94,6 +126,72 @@ pub fn Pedigree.line_for(edit self, recipe: Recipe) -> LineId {
 pub proof fn no_line_is_made_twice(pedigree: Pedigree, first: LineId, second: LineId) {
   require first < second < pedigree.lines.size
   claim pedigree.lines[first].recipe != pedigree.lines[second].recipe
+}
+
+// A line keeps just the genotypes that its parents can give and its selection allows.
+pub proof fn keeps_all_that_qualifies(
+  pedigree: Pedigree,
+  id: LineId,
+  gene: Size,
+  genotype: Genotype,
+) {
+  require id < pedigree.lines.size, gene < pedigree.gene_count
+  claim (pedigree.lines[id].generation.kept[gene].parts(genotype) > 0)
+    == (pedigree.lines[id].recipe.selection[gene].allows(genotype)
+      and pedigree.can_give(pedigree.lines[id].recipe.origin, gene, genotype))
+
+  line = pedigree.lines[id]
+  seed_has_what_parents_give(
+    pedigree,
+    line.recipe.origin,
+    gene,
+    line.generation.sown[gene],
+    genotype,
+  )
+  genetics.proportion_keeps_zeros(
+    line.generation.kept[gene],
+    each => line.generation.sown[gene].allowed_parts(line.recipe.selection[gene], each),
+  )
+}
+
+proof fn seed_has_what_parents_give(
+  pedigree: Pedigree,
+  origin: Origin,
+  gene: Int,
+  seed: Ratio,
+  child: Genotype,
+) {
+  require is_inherited(seed, gene, origin, pedigree.lines)
+  claim (seed.parts(child) > 0) == pedigree.can_give(origin, gene, child)
+
+  match origin {
+    :founder(_) => {}
+    :cross(mother, father) => {
+      mothers = pedigree.lines[mother].generation.kept[gene]
+      fathers = pedigree.lines[father].generation.kept[gene]
+      genetics.proportion_keeps_zeros(seed, each => genetics.crossed_parts(mothers, fathers, each))
+    }
+    :selfed(parent) => {
+      parents = pedigree.lines[parent].generation.kept[gene]
+      genetics.proportion_keeps_zeros(seed, each => genetics.selfed_parts(parents, each))
+    }
+  }
+}
+
+proof fn possible_if_parents_can_produce(pedigree: Pedigree, recipe: Recipe, sown: [Ratio]) {
+  require sown.size == recipe.selection.size
+  require every gene, ratio in sown { is_inherited(ratio, gene, recipe.origin, pedigree.lines) }
+  claim selection.is_possible(sown, recipe.selection) == pedigree.can_produce(recipe)
+
+  prove every gene in 0..sown.size {
+    (sown[gene].qualifying_parts(recipe.selection[gene]) > 0) == any genotype: Genotype {
+      recipe.selection[gene].allows(genotype) and pedigree.can_give(recipe.origin, gene, genotype)
+    }
+  } by {
+    seed_has_what_parents_give(pedigree, recipe.origin, gene, sown[gene], :absent)
+    seed_has_what_parents_give(pedigree, recipe.origin, gene, sown[gene], :het)
+    seed_has_what_parents_give(pedigree, recipe.origin, gene, sown[gene], :fixed)
+  }
 }
 
 fn Pedigree.seed_ratios(self, origin: Origin) -> List<Ratio> {
