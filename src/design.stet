@@ -1,4 +1,6 @@
 // Expands a program's expressions into a pedigree that has a line for each generation.
+part design_rules
+
 import ./conditions { Conditions }
 import ./genetics { Genotype, Requirement }
 import ./pedigree { Founder, LineId, Origin, Pedigree, Recipe }
@@ -142,8 +144,16 @@ fn Design.unselected(edit self, origin: Origin) -> LineId {
 // Selecting takes no season. It narrows the line's own selection, and makes no new generation.
 // `place` tells the breeder which generation an error is about.
 fn Design.select(edit self, line: LineId, traits: [Trait], place: Str) -> LineId {
+  claim succeeds
+    == ((old self).names_genes_once(traits) and (old self).has_plants_with(traits, line))
+  claim if succeeds {
+    result < @pedigree.lines.size
+      and @narrows((old @pedigree).lines[line].recipe, traits, @pedigree.lines[result].recipe)
+  }
+
   recipe = @pedigree.lines[line].recipe
   added = @requirements(traits)
+  proof narrowing_is_possible_if_a_plant_qualifies(self, line, traits, added)
   @pedigree.line_for(Recipe {
     ..recipe,
     selection: selection.combine(recipe.selection, added),
@@ -160,8 +170,13 @@ fn Design.select(edit self, line: LineId, traits: [Trait], place: Str) -> LineId
 
 // Returns what the traits ask of each gene.
 fn Design.requirements(self, traits: [Trait]) -> List<Requirement> {
+  claim succeeds == @names_genes_once(traits)
+  claim if succeeds { @lists_by_gene(traits, result) }
+
   var requirements = List.filled(@genes.size, Requirement.anything)
-  for Trait { gene: name, requirement } in traits {
+  for at, Trait { gene: name, requirement } in traits {
+    invariant @names_genes_once(traits[..at]) and @lists_by_gene(traits[..at], requirements)
+
     gene = @genes.find(name.text)
       else fail Mistake { at: name.at, message: "{name.text} isn't listed after 'genes'" }
     if requirements[gene] != :anything {

@@ -70,7 +70,7 @@ spec fn is_inherited(ratio: Ratio, gene: Int, origin: Origin, lines: [Line]) -> 
   }
 }
 
-spec fn kept_ratio(lines: [Line], id: Int, gene: Int) -> Ratio? {
+pub spec fn kept_ratio(lines: [Line], id: Int, gene: Int) -> Ratio? {
   (try lines.get(id)).generation.kept.get(gene)
 }
 

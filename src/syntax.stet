@@ -18,7 +18,7 @@ pub type Statement =
 pub data FounderDeclaration { name: Name, traits: List<Trait>, first_season: Count }
 
 // A gene's name with `fixed`, `het` or `no` before it. A name alone means a carrier.
-pub data Trait { gene: Name, requirement: Requirement }
+pub data Trait { gene: Name, requirement: Requirement } where requirement != :anything
 
 // A line, and the steps that are applied to it in order.
 pub data Expression { start: Operand, steps: List<Step> }
