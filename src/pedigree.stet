@@ -38,10 +38,21 @@ pub type Pedigree {
   }
 
 pub fn Origin.parents(self) -> List<LineId> {
+  claim every id: LineId { result.has(id) == (@sides_taken_by(id) > 0) }
+
   match self {
     :founder(_) => []
     :cross(mother, father) => [mother, father]
     :selfed(parent) => [parent]
+  }
+}
+
+// This is 2 for a line that's crossed with itself.
+pub spec fn Origin.sides_taken_by(self, id: Int) -> Int {
+  match self {
+    :founder(_) => 0
+    :cross(mother, father) => Int(mother == id) + Int(father == id)
+    :selfed(parent) => Int(parent == id)
   }
 }
 

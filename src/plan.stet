@@ -54,24 +54,17 @@ pub fn make(design: Design) -> Plan {
 
   claim if succeeds {
     every id, line in design.pedigree.lines {
-      result.work[id].sowings.is_empty() or result.has_parents_for(id, line.recipe.origin)
-    }
-  }
-
-  claim if succeeds {
-    every id, line in design.pedigree.lines {
       result.work[id].sowings.is_empty()
         or result.work[id].can_be_harvested(line.recipe.origin, design.conditions)
     }
   }
 
+  claim if succeeds { result.has_plants_for_each_use(design) }
+
+  // A line has the uses that were scheduled for it, and no others.
   claim if succeeds {
-    every want in design.wants {
-      result.work[want.line].sets_aside(
-        want.plants,
-        :wanted(want.plants),
-        result.slots[want.line].ready,
-      )
+    every id, line_work in result.work {
+      follows_slot(line_work.sowings, id, result.slots[id], result.work)
     }
   }
 
@@ -113,17 +106,8 @@ pub fn make(design: Design) -> Plan {
     }
   }
 
-  prove every id in 0..lines.size { has_every_use(id, slots[id], work) } by {
-    purposes_become_uses(id, slots[id], work)
-  }
-
   plan = Plan { slots, work, risky_sowings }
-  prove every id, line in lines {
-    if not plan.slots[id].sowings.is_empty() { plan.has_parents_for(id, line.recipe.origin) }
-  } by {
-    parents_are_set_aside(plan, id, line.recipe.origin)
-  }
-
+  proof every_use_is_set_aside(plan, design)
   plan
 }
 

@@ -12,15 +12,38 @@ spec fn Sowing.adds_up(self) -> Bool { @seeds >= @keep and @keep == @uses.sum(us
 spec fn Work.sets_aside(self, plants: Int, purpose: Purpose, season: Int) -> Bool {
   season >= 1
     and @sowings.get(season) is some(sowing)
-    and any use in sowing.uses { use.purpose == purpose and use.plants == plants }
+    and plants_set_aside(sowing.uses, purpose) == plants
 }
 
-// Each parent has plants set aside in the season in which the line is made.
+spec fn plants_set_aside(uses: [Use], purpose: Purpose) -> Int {
+  uses.sum(use => if use.purpose == purpose { use.plants } else { 0 })
+}
+
+// No plant is counted twice, even for both sides of `A x A` or for two equal `want` statements.
+spec fn Plan.has_plants_for_each_use(self, design: Design) -> Bool {
+  opaque
+  @work.size == design.pedigree.lines.size
+    and @slots.size == @work.size
+    and (every id, line in design.pedigree.lines {
+      @work[id].sowings.is_empty() or @has_parents_for(id, line.recipe.origin)
+    })
+    and every want in design.wants {
+      plants = want.plants * schedule.times_wanted(want.line, want.plants, design.wants)
+      want.line < @work.size
+        and @work[want.line].sets_aside(plants, :wanted(want.plants), @slots[want.line].ready)
+    }
+}
+
+// Each side of the cross has its own plants set aside, in the season in which the line is made.
 spec fn Plan.has_parents_for(self, id: LineId, origin: Origin) -> Bool {
   id < @work.size and id < @slots.size and every parent in origin.parents() {
     parent < @work.size
       and @work[id].parents.get(parent) is some(needed)
-      and @work[parent].sets_aside(needed.plants, :parent_of(id), @slots[id].ready - 1)
+      and @work[parent].sets_aside(
+        needed.plants * origin.sides_taken_by(parent),
+        :parent_of(id),
+        @slots[id].ready - 1,
+      )
   }
 }
 
@@ -50,48 +73,84 @@ spec fn follows_slot(sowings: Map<Season, Sowing>, id: LineId, slot: Slot, work:
 }
 
 spec fn Sowing.serves(self, purposes: [Purpose], id: LineId, work: [Work]) -> Bool {
-  @uses.size == purposes.size
-    and every at, use in @uses { use.purpose == purposes[at] and use.is_as_asked(id, work) }
+  @uses.size == purposes.size and every at, use in @uses {
+    use.purpose == purposes[at] and plants_asked(id, use.purpose, work) == use.plants
+  }
 }
 
-spec fn Use.is_as_asked(self, id: LineId, work: [Work]) -> Bool {
-  match @purpose {
-    :wanted(plants) => @plants == plants
-    :parent_of(offspring) => {
-      id < offspring < work.size
-        and work[offspring].parents.get(id) is some(needed)
-        and @plants == needed.plants
-    }
+spec fn plants_asked(id: LineId, purpose: Purpose, work: [Work]) -> Count? {
+  match purpose {
+    :wanted(plants) => plants
+    :parent_of(offspring) if id < offspring < work.size => work[offspring].parents.get(id)?.plants
+    :parent_of(_) => none
   }
 }
 
 spec fn has_every_use(id: LineId, slot: Slot, work: [Work]) -> Bool {
-  id < work.size and every season, purposes in slot.sowings {
-    every purpose in purposes {
-      match purpose {
-        :wanted(plants) => work[id].sets_aside(plants, purpose, season)
-        :parent_of(offspring) => {
-          offspring < work.size
-            and work[offspring].parents.get(id) is some(needed)
-            and work[id].sets_aside(needed.plants, purpose, season)
-        }
-      }
-    }
+  id < work.size and every purpose: Purpose, season: Season {
+    times = slot.times_grown_for(purpose, season)
+    times == 0
+      or (plants_asked(id, purpose, work) is some(plants)
+        and work[id].sets_aside(plants * times, purpose, season))
   }
 }
 
 proof fn purposes_become_uses(id: LineId, slot: Slot, work: [Work]) {
   require id < work.size, follows_slot(work[id].sowings, id, slot, work)
   claim has_every_use(id, slot, work)
+
+  prove every purpose: Purpose, season: Season {
+    times = slot.times_grown_for(purpose, season)
+    times == 0
+      or (plants_asked(id, purpose, work) is some(plants)
+        and work[id].sets_aside(plants * times, purpose, season))
+  } by {
+    if slot.sowings.get(season) is some(purposes)
+        and plants_asked(id, purpose, work) is some(plants) {
+      equal_uses_add_up(work[id].sowings[season].uses, purposes, purpose, plants)
+    }
+  }
 }
 
-proof fn parents_are_set_aside(plan: Plan, id: LineId, origin: Origin) {
-  require id < plan.slots.size, plan.work.size == plan.slots.size
-  require every parent in origin.parents() {
-    parent < plan.slots.size
-      and plan.slots[parent].is_grown_for(:parent_of(id), plan.slots[id].ready - 1)
-      and has_every_use(parent, plan.slots[parent], plan.work)
+proof fn equal_uses_add_up(uses: [Use], purposes: [Purpose], purpose: Purpose, plants: Int) {
+  require uses.size == purposes.size
+  require every at, use in uses {
+    use.purpose == purposes[at] and (use.purpose != purpose or use.plants == plants)
   }
 
-  claim plan.has_parents_for(id, origin)
+  claim plants_set_aside(uses, purpose) == plants * purposes.count(each => each == purpose)
+
+  last = uses.size - 1
+  if last >= 0 {
+    equal_uses_add_up(uses[..last], purposes[..last], purpose, plants)
+  }
+}
+
+proof fn every_use_is_set_aside(plan: Plan, design: Design) {
+  require plan.work.size == plan.slots.size, plan.slots.size == design.pedigree.lines.size
+  require schedule.grows_just_what_is_needed(plan.slots, design.pedigree, design.wants)
+  require every want in design.wants { want.line < plan.slots.size }
+  require every id, work in plan.work { follows_slot(work.sowings, id, plan.slots[id], plan.work) }
+  claim plan.has_plants_for_each_use(design)
+
+  prove every id, slot in plan.slots { has_every_use(id, slot, plan.work) } by {
+    purposes_become_uses(id, slot, plan.work)
+  }
+
+  prove every id, line in design.pedigree.lines {
+    if not plan.work[id].sowings.is_empty() { plan.has_parents_for(id, line.recipe.origin) }
+  } by {
+    prove not plan.slots[id].sowings.is_empty()
+    prove every parent in line.recipe.origin.parents() {
+      parent < id
+        and plan.slots[parent].times_grown_for(:parent_of(id), plan.slots[id].ready - 1)
+          == line.recipe.origin.sides_taken_by(parent)
+    }
+  }
+
+  prove every want in design.wants {
+    slot = plan.slots[want.line]
+    times = schedule.times_wanted(want.line, want.plants, design.wants)
+    times > 0 and slot.times_grown_for(:wanted(want.plants), slot.ready) == times
+  }
 }

@@ -17,8 +17,41 @@ pub data Slot {
   sowings: Map<Season, List<Purpose>> = Map(),
 }
 
-pub spec fn Slot.is_grown_for(self, purpose: Purpose, season: Int) -> Bool {
-  season >= 1 and @sowings.get(season) is some(purposes) and purposes.has(purpose)
+pub spec fn Slot.times_grown_for(self, purpose: Purpose, season: Int) -> Int {
+  if season >= 1 and @sowings.get(season) is some(purposes) {
+    purposes.count(each => each == purpose)
+  } else {
+    0
+  }
+}
+
+// A line is needed once for each statement that wants it, in its first season, and once for each
+// side that it takes in making a line that's sown.
+pub spec fn times_needed(
+  id: Int,
+  purpose: Purpose,
+  season: Int,
+  slots: [Slot],
+  pedigree: Pedigree,
+  wants: [Want],
+) -> Int {
+  match purpose {
+    :wanted(plants) if slots.get(id)?.ready == season => times_wanted(id, plants, wants)
+    :parent_of(offspring)
+      if slots.get(offspring) is some(slot)
+        and slot.is_made_in(season)
+        and offspring < pedigree.lines.size =>
+          pedigree.lines[offspring].recipe.origin.sides_taken_by(id)
+    else => 0
+  }
+}
+
+pub spec fn times_wanted(id: Int, plants: Int, wants: [Want]) -> Int {
+  wants.count(want => want.line == id and want.plants == plants)
+}
+
+spec fn Slot.is_made_in(self, season: Int) -> Bool {
+  not @sowings.is_empty() and season == @ready - 1
 }
 
 spec fn earliest_season(origin: Origin, slots: [Slot]) -> Int? {
@@ -34,14 +67,25 @@ spec fn has_parents_growing(slots: [Slot], pedigree: Pedigree, id: Int) -> Bool 
   slot = slots.get(id) else return false
   line = pedigree.lines.get(id) else return false
   slot.sowings.is_empty() or every parent in line.recipe.origin.parents() {
-    parent < slots.size and slots[parent].is_grown_for(:parent_of(id), slot.ready - 1)
+    parent < slots.size and slots[parent].times_grown_for(:parent_of(id), slot.ready - 1) > 0
   }
 }
 
 spec fn has_wants(slots: [Slot], wants: [Want]) -> Bool {
   every want in wants {
     want.line < slots.size
-      and slots[want.line].is_grown_for(:wanted(want.plants), slots[want.line].ready)
+      and slots[want.line].times_grown_for(:wanted(want.plants), slots[want.line].ready) > 0
+  }
+}
+
+// No two uses share an entry, and nothing is grown that has no use.
+pub spec fn grows_just_what_is_needed(slots: [Slot], pedigree: Pedigree, wants: [Want]) -> Bool {
+  opaque
+  every id, slot in slots {
+    every purpose: Purpose, season: Int {
+      slot.times_grown_for(purpose, season)
+        == times_needed(id, purpose, season, slots, pedigree, wants)
+    }
   }
 }
 
@@ -59,9 +103,12 @@ pub fn arrange(pedigree: Pedigree, wants: [Want]) -> List<Slot> {
 
   claim every id in 0..result.size { has_parents_growing(result, pedigree, id) }
   claim has_wants(result, wants)
+  claim grows_just_what_is_needed(result, pedigree, wants)
 
   var slots = List<Slot>()
   for line in pedigree.lines {
+    invariant every slot in slots { slot.sowings.is_empty() }
+
     ready: Season = match line.recipe.origin {
       :founder(founder) => founder.first_season
       :cross(mother, father) => max(slots[mother].ready, slots[father].ready) + 1
@@ -72,14 +119,31 @@ pub fn arrange(pedigree: Pedigree, wants: [Want]) -> List<Slot> {
   }
 
   for at, want in wants {
-    invariant has_wants(slots, wants[..at])
+    invariant every id, slot in slots {
+      every purpose: Purpose, season: Season {
+        slot.times_grown_for(purpose, season)
+          == if purpose is :wanted(plants) and season == slot.ready {
+            times_wanted(id, plants, wants[..at])
+          } else {
+            0
+          }
+      }
+    }
 
     slots[want.line].grow_for(:wanted(want.plants), slots[want.line].ready)
   }
 
   for id, line in reverse pedigree.lines {
-    invariant has_wants(slots, wants)
-    invariant every done in id..slots.size { has_parents_growing(slots, pedigree, done) }
+    invariant every other, slot in slots {
+      every purpose: Purpose, time: Season {
+        slot.times_grown_for(purpose, time)
+          == if purpose is :parent_of(offspring) and offspring < id {
+            0
+          } else {
+            times_needed(other, purpose, time, slots, pedigree, wants)
+          }
+      }
+    }
 
     if slots[id].sowings.is_empty() { continue }
     season = slots[id].ready - 1
@@ -97,9 +161,14 @@ pub fn arrange(pedigree: Pedigree, wants: [Want]) -> List<Slot> {
 }
 
 fn Slot.grow_for(edit self, purpose: Purpose, season: Season) {
-  claim @is_grown_for(purpose, season)
+  claim @ready == old @ready and not @sowings.is_empty()
+  claim every time: Season {
+    @sowings.has(time) == (time == season or (old @sowings).has(time))
+  }
+
   claim every other: Purpose, time: Int {
-    if (old self).is_grown_for(other, time) { @is_grown_for(other, time) }
+    @times_grown_for(other, time)
+      == (old self).times_grown_for(other, time) + Int(other == purpose and time == season)
   }
 
   @sowings.get_or_insert(season, []).push(purpose)
