@@ -51,8 +51,20 @@ pub fn Fraction.times(self, other: Fraction) -> Fraction {
   Fraction(@numerator.mul(other.numerator), @denominator.mul(other.denominator))
 }
 
+pub fn Fraction.divided_by(self, divisor: Int) -> Fraction {
+  require divisor > 0
+  claim result.equals(@numerator.value(), @denominator.value() * divisor)
+
+  Fraction(@numerator, @denominator.mul(nat(divisor)))
+}
+
 // Returns 1 minus this fraction, or none if that's negative.
 pub fn Fraction.complement(self) -> Fraction? {
+  claim (result is none) == (@numerator.value() > @denominator.value())
+  claim if result is some(rest) {
+    rest.equals(@denominator.value() - @numerator.value(), @denominator.value())
+  }
+
   Fraction(try @denominator.checked_sub(@numerator), @denominator)
 }
 

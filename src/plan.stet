@@ -1,12 +1,12 @@
 // Works backward from the wanted plants to the seeds and plants that each generation needs.
-part plan_rules
+part plan_rules, risk_rules
 
 import ./conditions { Conditions }
 import ./design { Design }
 import ./fraction { Fraction }
 import ./odds
 import ./pedigree { Line, LineId, Origin, Pedigree, Season }
-import ./quantities { Count }
+import ./quantities { Count, max_count }
 import ./schedule { Purpose, Slot }
 
 pub data Plan {
@@ -15,6 +15,8 @@ pub data Plan {
   work: List<Work>,
   // How many sowings could fall short.
   risky_sowings: Size,
+  // The chance of falling short that each of those is allowed.
+  risk: Fraction,
 }
 
 pub data Work {
@@ -68,15 +70,27 @@ pub fn make(design: Design) -> Plan {
     }
   }
 
+  claim if succeeds {
+    every id, line in design.pedigree.lines {
+      result.work[id].sowings.is_empty()
+        or meet_risk(result.work[id].sowings, line, design.conditions, result.risk)
+    }
+  }
+
+  claim if succeeds {
+    result.risky_sowings
+      == sowings_left_to_chance(design, id => result.work.get(id)?.sowings.size else 0)
+  }
+
+  claim if succeeds {
+    is_share_of_risk(result.risk, design.conditions, result.risky_sowings)
+  }
+
   slots = schedule.arrange(design.pedigree, design.wants)
   lines = design.pedigree.lines
   conditions = design.conditions
 
-  var risky_sowings: Size = 0
-  for id, line in lines {
-    if not chance_per_seed(line, conditions).is_one() { risky_sowings += slots[id].sowings.size }
-  }
-
+  risky_sowings = count_risky_sowings(design, slots)
   risk = risk_per_sowing(conditions, risky_sowings)
   selected_later = genes_selected_from(design.pedigree, slots)
   var work = List.filled(lines.size, Work {})
@@ -96,8 +110,14 @@ pub fn make(design: Design) -> Plan {
         or work[done].can_be_harvested(lines[done].recipe.origin, conditions)
     }
 
+    invariant every done in id..lines.size {
+      work[done].sowings.is_empty() or meet_risk(work[done].sowings, lines[done], conditions, risk)
+    }
+
     if slots[id].sowings.is_empty() { continue }
-    sowings = count_sowings(id, slots[id], work, chance_per_seed(line, conditions), risk)
+    chance = chance_per_seed(line, conditions)
+    sowings = count_sowings(id, slots[id], work, chance, risk)
+    prove meet_risk(sowings, line, conditions, risk)
     seeds = total(id, sowings.values().map(sowing => sowing.seeds))
     work[id] = Work {
       sowings,
@@ -106,22 +126,43 @@ pub fn make(design: Design) -> Plan {
     }
   }
 
-  plan = Plan { slots, work, risky_sowings }
+  plan = Plan { slots, work, risky_sowings, risk }
+  proof every_risky_sowing_is_counted(plan, design)
   proof every_use_is_set_aside(plan, design)
   plan
 }
 
 // The chance that a seed comes up and qualifies.
 fn chance_per_seed(line: Line, conditions: Conditions) -> Fraction {
+  claim is_chance_per_seed(result, line, conditions)
+  claim result.equals(1, 1) == is_certain(line, conditions)
+
   line.generation.qualifying.times(conditions.germination.fraction)
+}
+
+fn count_risky_sowings(design: Design, slots: [Slot]) -> Size {
+  claim result == sowings_left_to_chance(design, id => slots.get(id)?.sowings.size else 0)
+
+  var risky: Size = 0
+  for id, line in design.pedigree.lines {
+    if not chance_per_seed(line, design.conditions).is_one() { risky += slots[id].sowings.size }
+  }
+
+  risky
 }
 
 // The chance that any sowing falls short is at most the sum of their risks, so for the whole plan
 // they split the risk equally.
 fn risk_per_sowing(conditions: Conditions, risky_sowings: Size) -> Fraction {
+  claim is_share_of_risk(result, conditions, risky_sowings)
+
   risk = conditions.confidence.fraction.complement() else panic("a percentage is at most 100")
   match conditions.scope {
-    :whole_plan if risky_sowings > 1 => risk.times(Fraction.of(1, risky_sowings))
+    :whole_plan if risky_sowings > 1 => {
+      share = risk.divided_by(risky_sowings)
+      proof shares_add_up(conditions.confidence.fraction, risk, share, risky_sowings)
+      share
+    }
     :whole_plan | :per_sowing => risk
   }
 }
@@ -154,12 +195,21 @@ fn count_sowings(
     every _, sowing in result { sowing.adds_up() }
   }
 
+  claim if succeeds {
+    every _, sowing in result { odds.is_fewest(sowing.seeds, sowing.keep, chance, risk) }
+  }
+
   var sowings = Map<Season, Sowing>()
   for season, purposes in slot.sowings {
+    invariant sowings.size + _rest.size() == slot.sowings.size
+    invariant every done, _ in sowings { slot.sowings.has(done) and not _rest.has(done) }
+    invariant every done, sowing in sowings { sowing.serves(slot.sowings[done], id, work) }
+
     uses = purposes.map(purpose => Use { purpose, plants: plants_for(id, purpose, work) })
     keep = total(id, uses.map(use => use.plants))
     seeds = odds.seeds_to_sow(keep, chance, risk) else fail TooMany { line: id }
     sowings[season] = Sowing { seeds, keep, uses }
+    prove sowings[season].serves(purposes, id, work)
   }
 
   sowings
@@ -177,6 +227,7 @@ fn plants_for(id: LineId, purpose: Purpose, work: [Work]) -> Count {
 
 fn total(id: LineId, counts: [Count]) -> Count {
   require not counts.is_empty()
+  claim succeeds == (counts.sum() <= max_count)
   claim if succeeds { result == counts.sum() }
 
   var sum = counts[0]

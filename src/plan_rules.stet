@@ -66,13 +66,15 @@ spec fn Parent.seeds_each(self, origin: Origin, conditions: Conditions) -> Int {
 
 // The line is sown in just the seasons of its slot, with the plants that each purpose asks for.
 spec fn follows_slot(sowings: Map<Season, Sowing>, id: LineId, slot: Slot, work: [Work]) -> Bool {
-  (every season, _ in sowings { slot.sowings.has(season) })
+  sowings.size == slot.sowings.size
+    and (every season, _ in sowings { slot.sowings.has(season) })
     and every season, purposes in slot.sowings {
       sowings.get(season) is some(sowing) and sowing.serves(purposes, id, work)
     }
 }
 
 spec fn Sowing.serves(self, purposes: [Purpose], id: LineId, work: [Work]) -> Bool {
+  opaque
   @uses.size == purposes.size and every at, use in @uses {
     use.purpose == purposes[at] and plants_asked(id, use.purpose, work) == use.plants
   }
