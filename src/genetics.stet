@@ -115,9 +115,13 @@ pub fn Ratio.only(genotype: Genotype) -> Ratio {
   }
 }
 
+pub spec fn Ratio.genotype_count(self) -> Int {
+  sum_over_genotypes(genotype => min(@parts(genotype), 1))
+}
+
 // Returns true if the plants don't all have the same genotype.
 pub fn Ratio.is_mixed(self) -> Bool {
-  claim result == (sum_over_genotypes(genotype => min(@parts(genotype), 1)) > 1)
+  claim result == (@genotype_count() > 1)
 
   if @absent.is_zero() {
     not @het.is_zero() and not @fixed.is_zero()

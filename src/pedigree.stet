@@ -17,6 +17,23 @@ pub type Origin = founder(Founder) | cross(LineId, LineId) | selfed(LineId)
 // recipes have the same ancestry and selections all the way back to the founders.
 pub data Recipe { origin: Origin, selection: List<Requirement> }
 
+pub spec fn Recipe.selects(self, gene: Int) -> Bool {
+  @selection.get(gene) is some(requirement) and requirement != :anything
+}
+
+pub fn Recipe.selected_genes(self) -> Set<Size> {
+  claim every gene: Size { result.has(gene) == @selects(gene) }
+
+  var genes = Set<Size>()
+  for gene, requirement in @selection {
+    invariant every other: Size { genes.has(other) == (other < gene and @selects(other)) }
+
+    if requirement != :anything { genes.add(gene) }
+  }
+
+  genes
+}
+
 pub data Line { recipe: Recipe, generation: Generation }
 
 pub type Pedigree {
@@ -226,6 +243,20 @@ fn Pedigree.seed_ratios(self, origin: Origin) -> List<Ratio> {
 // The ratio among the plants that the line's selection keeps.
 pub fn Pedigree.ratio(self, id: LineId, gene: Size) -> read Ratio {
   @lines[id].generation.kept[gene]
+}
+
+// The line is `ancestor` itself, or was bred from it over any number of generations.
+pub spec fn Pedigree.traces_to(self, id: Int, ancestor: Int) -> Bool {
+  claim if result { ancestor <= id }
+  decreases id
+
+  if id == ancestor { return true }
+  line = @lines.get(id) else return false
+  match line.recipe.origin {
+    :founder(_) => false
+    :cross(mother, father) => @traces_to(mother, ancestor) or @traces_to(father, ancestor)
+    :selfed(parent) => @traces_to(parent, ancestor)
+  }
 }
 
 pub fn Pedigree.descends_from(self, id: LineId, ancestor: LineId) -> Bool {

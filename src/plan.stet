@@ -1,11 +1,11 @@
 // Works backward from the wanted plants to the seeds and plants that each generation needs.
-part plan_rules, risk_rules
+part plan_rules, risk_rules, sibling_rules
 
 import ./conditions { Conditions }
 import ./design { Design }
 import ./fraction { Fraction }
 import ./odds
-import ./pedigree { Line, LineId, Origin, Pedigree, Season }
+import ./pedigree { Line, LineId, Origin, Pedigree, Recipe, Season }
 import ./quantities { Count, max_count }
 import ./schedule { Purpose, Slot }
 
@@ -70,6 +70,8 @@ pub fn make(design: Design) -> Plan {
     }
   }
 
+  // The next four make up the confidence: each sowing meets the plan's risk, each one that could
+  // fall short is counted, their risks add up, and their seeds qualify independently.
   claim if succeeds {
     every id, line in design.pedigree.lines {
       result.work[id].sowings.is_empty()
@@ -84,6 +86,12 @@ pub fn make(design: Design) -> Plan {
 
   claim if succeeds {
     is_share_of_risk(result.risk, design.conditions, result.risky_sowings)
+  }
+
+  claim if succeeds {
+    every id, line_work in result.work {
+      marks_mixed_parents(line_work.parents, id, design.pedigree, result.slots)
+    }
   }
 
   slots = schedule.arrange(design.pedigree, design.wants)
@@ -114,16 +122,18 @@ pub fn make(design: Design) -> Plan {
       work[done].sowings.is_empty() or meet_risk(work[done].sowings, lines[done], conditions, risk)
     }
 
+    invariant every other, line_work in work {
+      marks_mixed_parents(line_work.parents, other, design.pedigree, slots)
+    }
+
     if slots[id].sowings.is_empty() { continue }
     chance = chance_per_seed(line, conditions)
     sowings = count_sowings(id, slots[id], work, chance, risk)
     prove meet_risk(sowings, line, conditions, risk)
     seeds = total(id, sowings.values().map(sowing => sowing.seeds))
-    work[id] = Work {
-      sowings,
-      seeds,
-      parents: count_parents(design, id, seeds, selected_later[id]),
-    }
+    parents = count_parents(design, id, seeds, selected_later[id])
+    proof later_selections_decide_mixing(parents, id, selected_later[id], design.pedigree, slots)
+    work[id] = Work { sowings, seeds, parents }
   }
 
   plan = Plan { slots, work, risky_sowings, risk }
@@ -169,17 +179,63 @@ fn risk_per_sowing(conditions: Conditions, risky_sowings: Size) -> Fraction {
 
 // Returns, for each line that's sown, the genes that are selected in it or in any descendant.
 fn genes_selected_from(pedigree: Pedigree, slots: [Slot]) -> List<Set<Size>> {
+  proved require slots.size == pedigree.lines.size
+  proved require every id in 0..slots.size { schedule.has_parents_growing(slots, pedigree, id) }
+  claim result.size == slots.size
+  claim every id, genes in result { are_selected_from(genes, id, pedigree, slots) }
+
   var selected = List.filled(pedigree.lines.size, Set<Size>())
   for id, line in reverse pedigree.lines {
-    if slots[id].sowings.is_empty() { continue }
-    for gene, requirement in line.recipe.selection {
-      if requirement != :anything { selected[id].add(gene) }
+    invariant selected.size == slots.size
+    invariant every other, genes in selected {
+      every gene: Size {
+        if genes.has(gene) { is_selected_from(gene, other, pedigree, slots) }
+      }
     }
 
-    for parent in line.recipe.origin.parents() { selected[parent].add_all(selected[id]) }
+    invariant every done in id..slots.size {
+      slots[done].sowings.is_empty() or is_passed_back(selected, done, pedigree.lines[done].recipe)
+    }
+
+    if slots[id].sowings.is_empty() { continue }
+    proof selections_reach_the_parents(id, pedigree, slots)
+    pass_back(edit selected, id, line.recipe)
+  }
+
+  prove every id in 0..slots.size {
+    every later in 0..slots.size {
+      every gene: Size {
+        if pedigree.traces_to(later, id) and selects(later, gene, pedigree, slots) {
+          selected[id].has(gene)
+        }
+      }
+    }
+  } by {
+    selections_reach_every_ancestor(selected, gene, later, id, pedigree, slots)
   }
 
   selected
+}
+
+// Adds the line's own selection to its genes, and then all of its genes to its parents'.
+fn pass_back(edit selected: [Set<Size>], id: LineId, recipe: Recipe) {
+  claim every other, genes in selected {
+    is_line_or_parent = other == id or recipe.origin.sides_taken_by(other) > 0
+    every gene: Size {
+      is_passed = (old selected)[id].has(gene) or recipe.selects(gene)
+      genes.has(gene) == ((old selected)[other].has(gene) or (is_line_or_parent and is_passed))
+    }
+  }
+
+  selected[id].add_all(recipe.selected_genes())
+  match recipe.origin {
+    :founder(_) => {}
+    :cross(mother, father) => {
+      selected[mother].add_all(selected[id])
+      selected[father].add_all(selected[id])
+    }
+    :selfed(parent) => selected[parent].add_all(selected[id])
+  }
 }
 
 // `work` has to be complete for the line's offspring.
@@ -252,6 +308,12 @@ fn count_parents(
       and needed.plants
           * needed.seeds_each(design.pedigree.lines[id].recipe.origin, design.conditions)
         >= seeds
+  }
+
+  claim every parent, needed in result {
+    needed.is_mixed == any gene: Size {
+      selected_later.has(gene) and varies_in(gene, parent, design.pedigree)
+    }
   }
 
   origin = design.pedigree.lines[id].recipe.origin

@@ -63,7 +63,7 @@ spec fn earliest_season(origin: Origin, slots: [Slot]) -> Int? {
 }
 
 // If the line is ever sown, each of its parents is growing in the season in which it's made.
-spec fn has_parents_growing(slots: [Slot], pedigree: Pedigree, id: Int) -> Bool {
+pub spec fn has_parents_growing(slots: [Slot], pedigree: Pedigree, id: Int) -> Bool {
   slot = slots.get(id) else return false
   line = pedigree.lines.get(id) else return false
   slot.sowings.is_empty() or every parent in line.recipe.origin.parents() {

@@ -1,0 +1,147 @@
+// When a parent has to give only one seed from each plant, so that seeds qualify independently.
+part of plan
+
+// A parent is marked as mixed just when it varies in a gene that's selected in line `id` or later.
+spec fn marks_mixed_parents(
+  parents: Map<LineId, Parent>,
+  id: Int,
+  pedigree: Pedigree,
+  slots: [Slot],
+) -> Bool {
+  opaque
+  every parent, needed in parents {
+    needed.is_mixed == any gene: Size {
+      is_selected_from(gene, id, pedigree, slots) and varies_in(gene, parent, pedigree)
+    }
+  }
+}
+
+spec fn varies_in(gene: Int, id: Int, family: Pedigree) -> Bool {
+  opaque
+  pedigree.kept_ratio(family.lines, id, gene) is some(kept) and kept.genotype_count() > 1
+}
+
+// The gene is selected in the line itself, or in any line that's bred from it.
+spec fn is_selected_from(gene: Int, id: Int, pedigree: Pedigree, slots: [Slot]) -> Bool {
+  opaque
+  any later in 0..slots.size {
+    pedigree.traces_to(later, id) and selects(later, gene, pedigree, slots)
+  }
+}
+
+// A line that's never sown selects nothing.
+spec fn selects(id: Int, gene: Int, pedigree: Pedigree, slots: [Slot]) -> Bool {
+  slots.get(id) is some(slot)
+    and not slot.sowings.is_empty()
+    and pedigree.lines.get(id) is some(line)
+    and line.recipe.selects(gene)
+}
+
+spec fn are_selected_from(genes: Set<Size>, id: Int, pedigree: Pedigree, slots: [Slot]) -> Bool {
+  opaque
+  every gene: Size {
+    genes.has(gene) == is_selected_from(gene, id, pedigree, slots)
+  }
+}
+
+// The line's genes include those that it selects, and its parents' include all of its own.
+spec fn is_passed_back(selected: [Set<Size>], id: Int, recipe: Recipe) -> Bool {
+  selected.get(id) is some(genes)
+    and (every gene: Size {
+      if recipe.selects(gene) { genes.has(gene) }
+    })
+    and every parent, parents_genes in selected {
+      every gene: Size {
+        if recipe.origin.sides_taken_by(parent) > 0 and genes.has(gene) { parents_genes.has(gene) }
+      }
+    }
+}
+
+proof fn selections_reach_the_parents(id: LineId, pedigree: Pedigree, slots: [Slot]) {
+  require id < slots.size, slots.size == pedigree.lines.size, not slots[id].sowings.is_empty()
+  claim every gene: Size {
+    if pedigree.lines[id].recipe.selects(gene) { is_selected_from(gene, id, pedigree, slots) }
+  }
+
+  claim every gene: Size, parent: LineId {
+    if pedigree.lines[id].recipe.origin.sides_taken_by(parent) > 0
+        and is_selected_from(gene, id, pedigree, slots) {
+      is_selected_from(gene, parent, pedigree, slots)
+    }
+  } by {
+    prove every later in 0..slots.size {
+      if pedigree.traces_to(later, id) { pedigree.traces_to(later, parent) }
+    } by {
+      ancestry_reaches_the_parents(later, id, parent, pedigree)
+    }
+  }
+}
+
+proof fn ancestry_reaches_the_parents(later: Int, id: LineId, parent: LineId, pedigree: Pedigree) {
+  require 0 <= later < pedigree.lines.size, id < pedigree.lines.size
+  require pedigree.lines[id].recipe.origin.sides_taken_by(parent) > 0
+  claim if pedigree.traces_to(later, id) { pedigree.traces_to(later, parent) }
+  decreases later
+
+  match pedigree.lines[later].recipe.origin {
+    :founder(_) => {}
+    :cross(mother, father) => {
+      ancestry_reaches_the_parents(mother, id, parent, pedigree)
+      ancestry_reaches_the_parents(father, id, parent, pedigree)
+    }
+    :selfed(earlier) => ancestry_reaches_the_parents(earlier, id, parent, pedigree)
+  }
+}
+
+proof fn selections_reach_every_ancestor(
+  selected: [Set<Size>],
+  gene: Size,
+  later: Int,
+  ancestor: Int,
+  pedigree: Pedigree,
+  slots: [Slot],
+) {
+  require slots.size == pedigree.lines.size,
+    selected.size == slots.size,
+    0 <= later < slots.size,
+    0 <= ancestor < slots.size
+  require every id in 0..slots.size { schedule.has_parents_growing(slots, pedigree, id) }
+  require every id in 0..slots.size {
+    slots[id].sowings.is_empty() or is_passed_back(selected, id, pedigree.lines[id].recipe)
+  }
+
+  claim if pedigree.traces_to(later, ancestor)
+      and not slots[later].sowings.is_empty()
+      and selected[later].has(gene) {
+    selected[ancestor].has(gene)
+  }
+
+  decreases later
+
+  prove schedule.has_parents_growing(slots, pedigree, later)
+
+  match pedigree.lines[later].recipe.origin {
+    :founder(_) => {}
+    :cross(mother, father) => {
+      selections_reach_every_ancestor(selected, gene, mother, ancestor, pedigree, slots)
+      selections_reach_every_ancestor(selected, gene, father, ancestor, pedigree, slots)
+    }
+    :selfed(parent) =>
+      selections_reach_every_ancestor(selected, gene, parent, ancestor, pedigree, slots)
+  }
+}
+
+proof fn later_selections_decide_mixing(
+  parents: Map<LineId, Parent>,
+  id: LineId,
+  genes: Set<Size>,
+  pedigree: Pedigree,
+  slots: [Slot],
+) {
+  require are_selected_from(genes, id, pedigree, slots)
+  require every parent, needed in parents {
+    needed.is_mixed == any gene: Size { genes.has(gene) and varies_in(gene, parent, pedigree) }
+  }
+
+  claim marks_mixed_parents(parents, id, pedigree, slots)
+}
