@@ -305,9 +305,7 @@ fn count_parents(
 ) -> Map<LineId, Parent> {
   claim every parent in design.pedigree.lines[id].recipe.origin.parents() {
     result.get(parent) is some(needed)
-      and needed.plants
-          * needed.seeds_each(design.pedigree.lines[id].recipe.origin, design.conditions)
-        >= seeds
+      and needed.just_gives(seeds, design.pedigree.lines[id].recipe.origin, design.conditions)
   }
 
   claim every parent, needed in result {

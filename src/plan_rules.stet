@@ -47,12 +47,18 @@ spec fn Plan.has_parents_for(self, id: LineId, origin: Origin) -> Bool {
   }
 }
 
-// Each parent has enough plants to give all of the line's seed.
+// Each parent has just enough plants to give all of the line's seed.
 spec fn Work.can_be_harvested(self, origin: Origin, conditions: Conditions) -> Bool {
   every parent in origin.parents() {
-    @parents.get(parent) is some(needed)
-      and needed.plants * needed.seeds_each(origin, conditions) >= @seeds
+    @parents.get(parent) is some(needed) and needed.just_gives(@seeds, origin, conditions)
   }
+}
+
+// The plants give that many seeds, and one plant fewer wouldn't.
+spec fn Parent.just_gives(self, seeds: Int, origin: Origin, conditions: Conditions) -> Bool {
+  opaque
+  per_plant = @seeds_each(origin, conditions)
+  (@plants - 1) * per_plant < seeds <= @plants * per_plant
 }
 
 spec fn Parent.seeds_each(self, origin: Origin, conditions: Conditions) -> Int {
