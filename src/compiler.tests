@@ -1,83 +1,101 @@
-import ./glasshouse { Growth, follow }
-import ./model { Model, Steps, total }
+import ./breeder { Breeder }
+import ./glasshouse { follow }
+import ./model { Founder, Model, Percent, Plant, share }
+import ./model_plan { expected_plan }
+import ./schedule
 
-fn model_of(steps: Steps) -> Model {
-  var model = Model()
-  for step in steps { model.take_step(step) }
-  model
-}
-
-test "a step is refused just when the model finds no plant that qualifies" (steps: Steps) {
-  var model = Model()
-  for step in steps {
-    (statement, line) = model.preview(step)
-    source = "{model.source}{statement}want 1 plant of L0"
-    outcome = compile(source) catch mistake { mistake.message }
-    expect outcome.starts_with(if line.kept().is_empty() { "can't select" } else { "No sowing" })
-    model.take_step(step)
+test "a program is refused just when the model finds a mistake in it" (seed: u64) {
+  breeder = Breeder(seed, is_careless: true)
+  _ = design.expand(syntax.parse(breeder.program())) catch mistake {
+    expect breeder.refusals.has(mistake.message)
+    return
   }
+
+  expect breeder.refusals.is_empty()
 }
 
-test "lines are shared just when the model's histories match" (steps: Steps) {
-  model = model_of(steps)
-  ids = design.expand(syntax.parse(model.source)).names.values()
-  for i, first in model.lines {
-    for j, second in model.lines {
-      expect (ids[i] == ids[j]) == (first.history() == second.history())
+test "lines are shared just when the model's histories match" (seed: u64) {
+  breeder = Breeder(seed)
+  ids = design.expand(syntax.parse(breeder.program())).names
+  lines = breeder.model.lines
+  for first, i in breeder.model.names {
+    for second, j in breeder.model.names {
+      expect (ids[first] == ids[second]) == (lines[i].history() == lines[j].history())
     }
   }
 }
 
-test "the printed fraction and last season are the model's" (steps: Steps) {
-  model = model_of(steps)
-  line = model.lines[model.lines.size - 1]
-  printed = compile("{model.source}want 1 plant of L{model.lines.size - 1}")
-  (_, some(last_season)) =
-    printed.cut_text("Season {line.ready}\n") else panic("it has that season")
-  expect not last_season.contains("Season") and last_season.contains("Done: 1 plant")
-
-  kept = total(line.kept())
-  all = total(line.seed)
-  common = kept.gcd(all)
-  if kept == all {
-    expect not last_season.contains("/")
-  } else {
-    numerator = kept.div_rem(common)?.quotient else panic("some plant is kept")
-    denominator = all.div_rem(common)?.quotient else panic("some plant is kept")
-    expect last_season.contains("({numerator}/{denominator} qualify)")
-  }
+test "every generation's fraction and first season are the model's" (seed: u64) {
+  breeder = Breeder(seed)
+  expanded = design.expand(syntax.parse(breeder.program()))
+  lines = breeder.model.lines
+  expect expanded.pedigree.lines.map(line => "{line.generation.qualifying}")
+    == lines.map(line => share(line.seed, plant => line.kept.has(plant)))
+  expect schedule.arrange(expanded.pedigree, expanded.wants).map(slot => Int(slot.ready))
+    == lines.map(line => line.ready)
 }
 
-type Few = Int where 1 <= it <= 4
+test "the whole printed plan is the model's" (seed: u64) {
+  breeder = Breeder(seed)
+  expected = expected_plan(breeder.model) else return
+  expect compile(breeder.program()) == expected
+}
+
+// A change to the breeder could otherwise leave the tests above passing, with little to test.
+test "the random programs use the whole language, and most are small enough for the model" {
+  var programs = "", plans = List<Text>(), refusals = ""
+  for seed in 0..100 {
+    breeder = Breeder(u64(seed))
+    refusals.add(Breeder(u64(seed), is_careless: true).refusals.join("\n"))
+    plans.push(expected_plan(breeder.model) else continue)
+    programs.add(breeder.program())
+  }
+
+  expect plans.size >= 80
+  for words in [
+    " x (", " × ", "((", "cross with", "backcross to (", "3 times selecting", "self 2 times",
+    "then select", "fixed D", "from season", "per sowing", "germination", "crossed plant",
+    "selfed plant",
+  ] {
+    expect programs.contains(words)
+  }
+
+  for words in ["one seed from each", "stock of", " = ", "wanted, 1 wanted", "No sowing"] {
+    expect plans.any(plan => plan.contains(words))
+  }
+
+  for words in ["can't select", "in generation", "a backcross"] { expect refusals.contains(words) }
+}
 
 // Any error in the odds is then far likelier to fail the test than bad luck is.
-const nearly_certain = "confidence 99.9999999%"
+const nearly_certain = Percent { digits: "99.9999999", parts: 999_999_999, whole: 1_000_000_000 }
 
-test "a glasshouse that follows the plan gets the wanted plants" (
-  steps: Steps,
-  wants: [(Few, Few); 2],
-  has_losses: Bool,
-  seeds_per_plant: (Few, Few),
-  seed: u64,
-) {
-  growth = Growth {
-    germination_percent: if has_losses { 90 } else { 100 },
-    seeds_per_cross: 5 * seeds_per_plant.0,
-    seeds_per_selfing: 7 * seeds_per_plant.1,
-  }
+test "a glasshouse that follows the plan gets the wanted plants" (seed: u64, luck: u64) {
+  var breeder = Breeder(seed)
+  breeder.model.settings.confidence = nearly_certain
+  if expected_plan(breeder.model) is none { return }  // It's too large to grow.
+  expect follow(compile(breeder.program()), breeder.model, luck)
+    == breeder.model.wants.sum(want => want.plants)
+}
 
-  model = model_of(steps)
-  var source = """
-    {model.source}{nearly_certain}
-    germination {growth.germination_percent}%
-    yield {growth.seeds_per_cross} seeds per crossed plant
-    yield {growth.seeds_per_selfing} seeds per selfed plant
-    """
-  for (plants, back) in wants {
-    source.add("\nwant {plants} plants of L{max(model.lines.size - back, 0)}")
-  }
+const three_founders =
+  "genes A, B  line L0  line L1 has A, B from season 3  line L2 has het A, het B"
 
-  expect follow(compile(source), growth, seed) == wants[0].0 + wants[1].0
+fn model_of_three_founders() -> Model {
+  var model = Model { genes: ["A", "B"] }
+  model.declare("L0", Founder { plant: Plant { egg: 0, pollen: 0 }, season: 1 })
+  model.declare("L1", Founder { plant: Plant { egg: 3, pollen: 3 }, season: 3 })
+  model.declare("L2", Founder { plant: Plant { egg: 1, pollen: 2 }, season: 1 })
+  model
+}
+
+test "a glasshouse can follow a plan that's too large for the model" {
+  plan = compile("""
+    {three_founders}  confidence {nearly_certain.digits}%
+    want 4 plants of L2 then self 6 times selecting het A then select het B
+    """)
+  expect plan.contains("Sow 153,840 seeds")
+  expect follow(plan, model_of_three_founders(), 0) == 4
 }
 
 test "over many tries, a plan succeeds about as often as it promises, and no less" {
@@ -88,11 +106,11 @@ test "over many tries, a plan succeeds about as often as it promises, and no les
     "(L2 x L0 x L0) x (L2 x L0) then select fixed A",
   )
 
-  plan = compile("{Model().source}confidence 80%  want 2 plants of {expression}")
-  growth = Growth { germination_percent: 100, seeds_per_cross: 20, seeds_per_selfing: 100 }
+  plan = compile("{three_founders}  confidence 80%  want 2 plants of {expression}")
+  model = model_of_three_founders()
   var successes = 0
   for seed in 0..2000 {
-    if follow(plan, growth, u64(seed)) == 2 { successes += 1 }
+    if follow(plan, model, u64(seed)) == 2 { successes += 1 }
   }
 
   // At exactly 80%, the count would be 1,600 with a standard deviation of 18.

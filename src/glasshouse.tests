@@ -1,16 +1,14 @@
 // A simulated glasshouse, which follows a plan's printed work lists with random gametes. It knows
-// only the model's founders, and panics if it's told to do something that it can't.
+// only the model's genes, founders and settings, and panics if it's told to do what it can't.
 import random
-import ./model { Plant, founder_plants, founder_seasons }
-
-pub data Growth { germination_percent: Int, seeds_per_cross: Int, seeds_per_selfing: Int }
+import ./model { Model, Plant }
 
 type Glasshouse {
-  growth: Growth,
+  model: read Model,
   rng: random.Rng,
   season: Int = 0,
   // The founder that a line's seed is taken from.
-  stocks: Map<Text, Int> = Map(),
+  stocks: Map<Text, Text> = Map(),
   seed: Map<Text, List<Plant>> = Map(),
   // This season's plants that haven't been used yet.
   growing: Map<Text, List<Plant>> = Map(),
@@ -20,8 +18,8 @@ type Glasshouse {
 }
 
 // Returns how many wanted plants were delivered, or none if a sowing fell short.
-pub fn follow(plan: Str, growth: Growth, seed: u64) -> Int? {
-  var house = Glasshouse { growth, rng: random.new(seed) }
+pub fn follow(plan: Str, model: Model, seed: u64) -> Int? {
+  var house = Glasshouse { model, rng: random.new(seed) }
   for line in plan.lines() {
     words = line.words().map(word => copy word.trim_chars(punctuation))
     match words {
@@ -39,7 +37,7 @@ pub fn follow(plan: Str, growth: Growth, seed: u64) -> Int? {
           label
         }
 
-        house.stocks[label] = number_in(founder[1..])
+        house.stocks[label] = founder
       }
       else => {}
     }
@@ -63,9 +61,10 @@ fn Glasshouse.start_season(edit self, season: Int) {
 }
 
 fn Glasshouse.sow(edit self, label: Str, count: Int, instructions: [Text]) -> Bool {
+  germination = @model.settings.germination
   var plants = List<Plant>()
   for plant in @take_seed(label, count) {
-    if @rng.below(100) < @growth.germination_percent and qualifies(plant, instructions) {
+    if @rng.below(germination.whole) < germination.parts and @qualifies(plant, instructions) {
       plants.push(plant)
     }
   }
@@ -78,9 +77,10 @@ fn Glasshouse.sow(edit self, label: Str, count: Int, instructions: [Text]) -> Bo
 }
 
 fn Glasshouse.take_seed(edit self, label: Str, count: Int) -> List<Plant> {
-  if @stocks.get(label) is some(founder) {
-    if @season < founder_seasons[founder] { panic("{label} has arrived") }
-    return List.filled(count, founder_plants[founder])
+  if @stocks.get(label) is some(name) {
+    founder = @model.founders[name]
+    if @season < founder.season { panic("{label} has arrived") }
+    return List.filled(count, founder.plant)
   }
 
   edit packet = @seed.get(label) else panic("{label} was harvested in an earlier season")
@@ -88,8 +88,8 @@ fn Glasshouse.take_seed(edit self, label: Str, count: Int) -> List<Plant> {
   packet.split_off(packet.size - count)
 }
 
-fn qualifies(plant: Plant, instructions: [Text]) -> Bool {
-  for gene, name in ["A", "B"] {
+fn Glasshouse.qualifies(self, plant: Plant, instructions: [Text]) -> Bool {
+  for gene, name in @model.genes {
     at = instructions.find(name) else continue
     copies = plant.copies(gene)
     is_met = match instructions[at - 1] {
@@ -115,9 +115,9 @@ fn Glasshouse.pollinate(edit self, words: [Text]) {
   [.., "Harvest", count, _, "of", label] = words else panic("the job ends with a harvest")
   mothers = @use_plants(words[1], number_in(words[2]))
   (fathers, seeds_each) = if words.find("x") is some(at) {
-    (@use_plants(words[at + 1], number_in(words[at + 2])), @growth.seeds_per_cross)
+    (@use_plants(words[at + 1], number_in(words[at + 2])), @model.settings.seeds_per_cross)
   } else {
-    (mothers, @growth.seeds_per_selfing)
+    (mothers, @model.settings.seeds_per_selfing)
   }
 
   seeds = number_in(count)
@@ -125,8 +125,8 @@ fn Glasshouse.pollinate(edit self, words: [Text]) {
   if @seed.has(label) or @ripening.has(label) { panic("{label} is only made once") }
   var harvest = List<Plant>()
   for index in 0..seeds {
-    egg = mothers[index % mothers.size].gamete(@rng.below(4))
-    pollen = fathers[index % fathers.size].gamete(@rng.below(4))
+    egg = mothers[index % mothers.size].gamete(@rng.below(@model.gamete_kinds()))
+    pollen = fathers[index % fathers.size].gamete(@rng.below(@model.gamete_kinds()))
     harvest.push(Plant { egg, pollen })
   }
 

@@ -1,4 +1,4 @@
-// A slow, plain model of a breeding program with two genes, written from the spec.
+// A slow, plain model of a breeding program, written from the spec and the README.
 //
 // It follows whole plants and every gamete that they can make, so it doesn't assume that the genes
 // can be worked out apart. It identifies a line by spelling out its whole history.
@@ -12,15 +12,6 @@ pub table Ask | prefix: Str | copies: List<Int> {
   fixed       | "fixed "    | [2]
 }
 
-// How many lines back a parent is, wrapping around at the first.
-type Back = Int where 0 <= it <= 5
-
-pub type Move = cross(Back, Back) | selfing(Back) | select(Back)
-
-pub data Step { move: Move, a: Ask, b: Ask }
-
-pub type Steps = List<Step> where it.size <= 6
-
 // A plant is two gametes, and a gamete has a bit for each gene.
 pub data Plant { egg: Int, pollen: Int }
 
@@ -29,108 +20,167 @@ pub fn Plant.copies(self, gene: Int) -> Int { ((@egg >> gene) & 1) + ((@pollen >
 // Each bit of `choice` says which of the plant's two copies of a gene is passed on.
 pub fn Plant.gamete(self, choice: Int) -> Int { (@egg & choice) | (@pollen & ~choice) }
 
+pub data Founder { plant: Plant, season: Int }
+
 pub data Line {
   ancestry: Text,
-  // The numbers of copies that are allowed, for each gene.
-  allowed: List<List<Int>> = [[0, 1, 2], [0, 1, 2]],
+  // A founder has none, and its ancestry is its name. A selfed line has one.
+  parents: List<Int>,
+  // What's asked of each gene.
+  asks: List<Ask>,
   seed: Map<Plant, Nat>,
+  kept: Map<Plant, Nat>,
   ready: Int,
+  first_made_by: Text,
 }
 
-pub fn Line.history(self) -> Text { "({@ancestry} keeping {@allowed})" }
+pub fn Line.history(self) -> Text { "({@ancestry} keeping {@asks})" }
 
-pub fn Line.kept(self) -> Map<Plant, Nat> {
-  var kept = copy @seed
-  kept.retain((plant, _) => @allowed[0].has(plant.copies(0)) and @allowed[1].has(plant.copies(1)))
-  kept
-}
+pub fn Line.descends_from(self, other: Line) -> Bool { @ancestry.contains(other.history()) }
 
-pub fn total(weights: Map<Plant, Nat>) -> Nat {
+pub fn total(weights: Map<Plant, Nat>, is_counted: fn(Plant) -> Bool) -> Nat {
   var sum = Nat.zero()
-  for _, weight in weights { sum = sum.add(weight) }
+  for plant, weight in weights {
+    if is_counted(plant) { sum = sum.add(weight) }
+  }
+
   sum
 }
 
-// Its lines are called L0, L1 and so on, and the first three are founders.
-pub data Model { source: Text, lines: List<Line> }
-
-pub const founder_plants = [
-  Plant { egg: 0, pollen: 0 },
-  Plant { egg: 3, pollen: 3 },
-  Plant { egg: 1, pollen: 2 },
-]
-
-pub const founder_seasons = [1, 3, 1]
-
-pub fn Model.new() -> Model {
-  var model = Model {
-    source: "genes A, B\nline L0\nline L1 has A, B from season 3\nline L2 has het A, het B\n",
-    lines: [],
-  }
-
-  for index, plant in founder_plants {
-    seed = Map.of_pairs([(plant, Nat.from_u64(1))])
-    model.lines.push(Line { ancestry: "L{index}", seed, ready: founder_seasons[index] })
-  }
-
-  model
+// Returns the share of the plants that pass the test, such as "0", "3/4" or "1".
+pub fn share(weights: Map<Plant, Nat>, is_counted: fn(Plant) -> Bool) -> Text {
+  counted = total(weights, is_counted)
+  all = total(weights, _ => true)
+  common = counted.gcd(all)
+  "{divide(counted, common)}/{divide(all, common)}".trim_suffix("/1")
 }
 
-fn Model.index(self, back: Back) -> Int { (@lines.size - 1 - back).floor_mod(@lines.size) }
+pub fn divide(number: Nat, divisor: Nat) -> Nat {
+  number.div_rem(divisor)?.quotient else panic("the divisor isn't zero")
+}
 
-// Returns the statement for a step, and the line that it defines, which may have no plants.
-pub fn Model.preview(self, step: Step) -> (Text, Line) {
-  var (expression, line) = @unselected(step.move)
-  for gene, ask in [step.a, step.b] {
-    if ask == :nothing { continue }
-    expression.add(" then select {ask.prefix}{["A", "B"][gene]}")
-    line.allowed[gene].retain(copies => ask.copies.has(copies))
+// Describes a gene among the plants that are kept, as in "het" or "1/2 absent, 1/2 het".
+pub fn Line.genotypes(self, gene: Int) -> Text {
+  var shares = List<Text>()
+  for copies, genotype in ["absent", "het", "fixed"] {
+    fraction = share(@kept, plant => plant.copies(gene) == copies)
+    if fraction != "0" { shares.push("{fraction} {genotype}".trim_prefix("1 ")) }
   }
 
-  ("L{@lines.size} = {expression}\n", line)
+  shares.join(", ")
 }
 
-// Takes the step, unless it's impossible.
-pub fn Model.take_step(edit self, step: Step) {
-  (statement, line) = @preview(step)
-  if line.kept().is_empty() { return }
-  @source.add(statement)
-  @lines.push(line)
+pub data Percent { digits: Text, parts: Int, whole: Int }
+
+pub fn percent(parts: Int) -> Percent { Percent { digits: "{parts}", parts, whole: 100 } }
+
+pub data Settings {
+  confidence: Percent = percent(95),
+  is_per_sowing: Bool = false,
+  germination: Percent = percent(100),
+  seeds_per_cross: Int = 20,
+  seeds_per_selfing: Int = 100,
 }
 
-fn Model.unselected(self, move: Move) -> (Text, Line) {
+pub data Want { line: Int, plants: Int }
+
+// A line is named by its position in `lines`.
+pub data Model {
+  genes: List<Text>,
+  settings: Settings = Settings {},
+  founders: Map<Text, Founder> = Map(),
+  lines: List<Line> = [],
+  names: Map<Text, Int> = Map(),
+  wants: List<Want> = [],
+  // The name of the statement that's being followed.
+  statement: Text = "",
+}
+
+pub fn Model.gamete_kinds(self) -> Int { 1 << @genes.size }
+
+// Returns the traits as a breeder writes them.
+pub fn Model.traits(self, asks: [Ask]) -> List<Text> {
+  var traits = List<Text>()
+  for gene, ask in asks {
+    if ask != :nothing { traits.push("{ask.prefix}{@genes[gene]}") }
+  }
+
+  traits
+}
+
+pub fn Model.declare(edit self, name: Str, founder: Founder) {
+  @founders[name] = founder
+  seed = Map.of_pairs([(founder.plant, Nat.from_u64(1))])
+  @names[name] = @unselected(name, [], seed, founder.season)
+}
+
+pub fn Model.cross(edit self, mother: Int, father: Int) -> Int {
   var seed = Map<Plant, Nat>()
-  match move {
-    :select(back) => ("L{@index(back)}", @lines[@index(back)])
-    :selfing(back) => {
-      parent = @lines[@index(back)]
-      for plant, weight in parent.kept() { add_offspring(edit seed, plant, plant, weight) }
-      (
-        "L{@index(back)} then self",
-        Line { ancestry: "self {parent.history()}", seed, ready: parent.ready + 1 },
-      )
-    }
-    :cross(first, second) => {
-      mother = @lines[@index(first)]
-      father = @lines[@index(second)]
-      for female, female_weight in mother.kept() {
-        for male, male_weight in father.kept() {
-          add_offspring(edit seed, female, male, female_weight.mul(male_weight))
-        }
-      }
-
-      ancestry = "{mother.history()} x {father.history()}"
-      ready = max(mother.ready, father.ready) + 1
-      ("L{@index(first)} x L{@index(second)}", Line { ancestry, seed, ready })
+  pollens = @gametes(@lines[father].kept)
+  for egg, egg_weight in @gametes(@lines[mother].kept) {
+    for pollen, pollen_weight in pollens {
+      seed[Plant { egg, pollen }] = egg_weight.mul(pollen_weight)
     }
   }
+
+  ancestry = "{@lines[mother].history()} x {@lines[father].history()}"
+  @unselected(ancestry, [mother, father], seed, max(@lines[mother].ready, @lines[father].ready) + 1)
 }
 
-fn add_offspring(edit seed: Map<Plant, Nat>, mother: Plant, father: Plant, weight: Nat) {
-  for egg in 0..4 {
-    for pollen in 0..4 {
-      child = Plant { egg: mother.gamete(egg), pollen: father.gamete(pollen) }
-      seed[child] = weight.add(seed.get(child) else Nat.zero())
+fn Model.gametes(self, plants: Map<Plant, Nat>) -> Map<Int, Nat> {
+  var gametes = Map<Int, Nat>()
+  for plant, weight in plants {
+    for choice in 0..@gamete_kinds() {
+      gamete = plant.gamete(choice)
+      gametes[gamete] = weight.add(gametes.get(gamete) else Nat.zero())
     }
   }
+
+  gametes
+}
+
+pub fn Model.self_pollinate(edit self, parent: Int) -> Int {
+  var seed = Map<Plant, Nat>()
+  for plant, weight in @lines[parent].kept {
+    for egg in 0..@gamete_kinds() {
+      for pollen in 0..@gamete_kinds() {
+        child = Plant { egg: plant.gamete(egg), pollen: plant.gamete(pollen) }
+        seed[child] = weight.add(seed.get(child) else Nat.zero())
+      }
+    }
+  }
+
+  @unselected("self {@lines[parent].history()}", [parent], seed, @lines[parent].ready + 1)
+}
+
+// Returns none if no plant of the line qualifies.
+pub fn Model.select(edit self, from: Int, asks: [Ask]) -> Int? {
+  var line = Line { ..@lines[from], first_made_by: @statement }
+  for gene, ask in asks {
+    line.kept.retain((plant, _) => ask.copies.has(plant.copies(gene)))
+    if line.kept.is_empty() { return none }
+    allowed = line.asks[gene].copies.filter(copies => ask.copies.has(copies))
+    line.asks[gene] =
+      Ask.all.first_where(both => both.copies == allowed) else panic("it has a name")
+  }
+
+  @find_or_add(line)
+}
+
+fn Model.unselected(
+  edit self,
+  ancestry: Str,
+  parents: [Int],
+  seed: Map<Plant, Nat>,
+  ready: Int,
+) -> Int {
+  asks = List.filled(@genes.size, Ask.nothing)
+  @find_or_add(Line { ancestry, parents, asks, seed, kept: seed, ready, first_made_by: @statement })
+}
+
+fn Model.find_or_add(edit self, take line: Line) -> Int {
+  history = line.history()
+  if @lines.find_where(known => known.history() == history) is some(found) { return found }
+  @lines.push(line)
+  @lines.size - 1
 }

@@ -1,0 +1,274 @@
+// The plan that README.md and NOTES.md describe for a model, worked out slowly and printed in full.
+import big { Nat }
+import ./model { Line, Model, divide, share, total }
+
+// The model sows one seed at a time in exact numbers, so it gives up on a larger sowing than this.
+const max_seeds = 3000
+
+data Use { plants: Int, offspring: Int? }
+
+data Sowing { line: Int, season: Int, uses: List<Use>, seeds: Int = 0 }
+
+fn Sowing.keep(self) -> Int { @uses.sum(use => use.plants) }
+
+type Plan {
+  model: read Model,
+  // The wanted lines and their ancestors.
+  grown: List<Int>,
+  sowings: List<Sowing> = [],
+}
+
+// Returns none if a sowing is too large for the model.
+pub fn expected_plan(model: Model) -> Text? {
+  grown = List.filled_by(model.lines.size, id => Int(id)).filter(id => {
+    model.wants.any(
+      want => want.line == id or model.lines[want.line].descends_from(model.lines[id])
+    )
+  })
+
+  var plan = Plan { model, grown }
+  shares = if model.settings.is_per_sowing { 1 } else { max(plan.risky_sowings(), 1) }
+  for id in grown.reversed() {
+    for season in plan.seasons_sown(id) {
+      var sowing = Sowing { line: id, season, uses: plan.uses(id, season) }
+      sowing.seeds = try plan.fewest_seeds(model.lines[id], sowing.keep(), shares)
+      plan.sowings.insert(0, sowing)
+    }
+  }
+
+  "{plan.summary()}\n{plan.line_table()}{plan.work_lists()}"
+}
+
+fn Plan.seasons_sown(self, id: Int) -> Set<Int> {
+  var seasons = Set<Int>()
+  if @model.wants.any(want => want.line == id) { seasons.add(@model.lines[id].ready) }
+  for offspring in @grown {
+    if @model.lines[offspring].parents.has(id) { seasons.add(@model.lines[offspring].ready - 1) }
+  }
+
+  seasons
+}
+
+fn Plan.risky_sowings(self) -> Int {
+  germination = @model.settings.germination
+  @grown
+    .filter(
+      id => germination.parts < germination.whole or @model.lines[id].kept != @model.lines[id].seed
+    )
+    .sum(id => @seasons_sown(id).size)
+}
+
+fn Plan.uses(self, id: Int, season: Int) -> List<Use> {
+  var uses = @model.wants
+    .filter(want => want.line == id and season == @model.lines[id].ready)
+    .map(want => Use { plants: want.plants, offspring: none })
+  for offspring in @grown.reversed() {
+    if @model.lines[offspring].ready != season + 1 { continue }
+    for parent in @model.lines[offspring].parents {
+      if parent == id {
+        uses.push(Use { plants: @parent_plants(id, offspring), offspring })
+      }
+    }
+  }
+
+  uses
+}
+
+fn Plan.harvest(self, id: Int) -> Int {
+  @sowings.sum(sowing => if sowing.line == id { sowing.seeds } else { 0 })
+}
+
+fn Plan.parent_plants(self, parent: Int, offspring: Int) -> Int {
+  if @gives_one_seed_each(parent, offspring) { return @harvest(offspring) }
+  is_selfed = @model.lines[offspring].parents.size == 1
+  settings = @model.settings
+  @harvest(offspring)
+    .ceil_div(if is_selfed { settings.seeds_per_selfing } else { settings.seeds_per_cross })
+}
+
+fn Plan.gives_one_seed_each(self, parent: Int, offspring: Int) -> Bool {
+  plants = @model.lines[parent].kept.keys()
+  for later in @grown {
+    if later != offspring and not @model.lines[later].descends_from(@model.lines[offspring]) {
+      continue
+    }
+
+    for gene, ask in @model.lines[later].asks {
+      if ask != :nothing and plants.any(plant => plant.copies(gene) != plants[0].copies(gene)) {
+        return true
+      }
+    }
+  }
+
+  false
+}
+
+fn nat(number: Int) -> Nat { Nat.from_u64(u64(number)) }
+
+// Adds up the chance that each seed in turn gives the last plant that's needed, until the chance
+// that's left is within one of `shares` equal parts of the risk.
+fn Plan.fewest_seeds(self, line: Line, keep: Int, shares: Int) -> Int? {
+  (good, all) = @chance(line)
+  bad = all.checked_sub(good) else panic("a chance is at most 1")
+  confidence = @model.settings.confidence
+  whole = confidence.whole * shares
+  needed = whole - (confidence.whole - confidence.parts)
+  var just_enough = good.pow(keep), enough = Nat.zero(), outcomes = all.pow(keep)
+  for seeds in keep..=max_seeds {
+    enough = enough.mul(all).add(just_enough)
+    if enough.mul(nat(whole)).compare(outcomes.mul(nat(needed))) >= 0 { return seeds }
+    just_enough = divide(just_enough.mul(bad.mul(nat(seeds))), nat(seeds + 1 - keep))
+    outcomes = outcomes.mul(all)
+  }
+
+  none
+}
+
+// A seed comes up and qualifies in the first number of ways, out of the second.
+fn Plan.chance(self, line: Line) -> (Nat, Nat) {
+  good = total(line.kept, _ => true).mul(nat(@model.settings.germination.parts))
+  all = total(line.seed, _ => true).mul(nat(@model.settings.germination.whole))
+  common = good.gcd(all)
+  (divide(good, common), divide(all, common))
+}
+
+fn counted(count: Int, noun: Str) -> Text { count.with_noun(noun, "{noun}s") }
+
+fn Plan.summary(self) -> Text {
+  settings = @model.settings
+  succeeds_with = "succeeds with at least {settings.confidence.digits}% confidence"
+  risky = "{counted(@risky_sowings(), "sowing")} left to chance"
+  promise: Text = if @risky_sowings() == 0 {
+    "No sowing is left to chance"
+  } else if settings.is_per_sowing {
+    "Each sowing by itself {succeeds_with}, with {risky}"
+  } else {
+    "The whole plan {succeeds_with}, over {risky}"
+  }
+
+  "{promise}.\nIt assumes {settings.germination.digits}% germination, "
+    + "{counted(settings.seeds_per_cross, "seed")} per crossed plant "
+    + "and {settings.seeds_per_selfing} per selfed plant.\n"
+}
+
+fn Plan.names(self, id: Int) -> List<Text> {
+  @model.names.keys().filter(name => @model.names[name] == id)
+}
+
+fn Plan.label(self, id: Int) -> Text {
+  if @names(id) is [name, ..] { return name }
+  statement = @model.lines[id].first_made_by
+  number = @grown.count(
+    other => other <= id
+      and @names(other).is_empty()
+      and @model.lines[other].first_made_by == statement
+  )
+  "{statement}:{number}"
+}
+
+fn Plan.line_table(self) -> Text {
+  var rows: List<List<Text>> = [["Line", "Seeds", "From", "Genes of the plants kept"]]
+  for id in @grown {
+    rows.push([
+      if @names(id).is_empty() { @label(id) } else { @names(id).join(" = ") },
+      @harvest(id).with_commas(),
+      @source(id),
+      @genes(@model.lines[id]),
+    ])
+  }
+
+  widths =
+    [0, 1, 2].map(column => rows.map(row => row[column].size).max() else panic("it has a heading"))
+  rows
+    .map(row => {
+      cells = [
+        row[0].pad_end(widths[0]),
+        row[1].pad_start(widths[1]),
+        row[2].pad_end(widths[2]),
+        row[3],
+      ]
+      "{cells.join("  ")}\n"
+    })
+    .join("")
+}
+
+fn Plan.source(self, id: Int) -> Text {
+  line = @model.lines[id]
+  match line.parents {
+    [mother, father] => "{@label(mother)} x {@label(father)}"
+    [parent] => "{@label(parent)} selfed"
+    _ if @label(id) == line.ancestry => "stock"
+    else => "stock of {line.ancestry}"
+  }
+}
+
+fn Plan.genes(self, line: Line) -> Text {
+  var present = List<Text>()
+  for gene, name in @model.genes {
+    if line.kept.any((plant, _) => plant.copies(gene) > 0) {
+      present.push("{name} {line.genotypes(gene)}")
+    }
+  }
+
+  if present.is_empty() { "none" } else { present.join("; ") }
+}
+
+fn Plan.work_lists(self) -> Text {
+  var text = ""
+  for season in Set.of(@sowings.map(sowing => sowing.season)).keys().sorted() {
+    text.add("\nSeason {season}\n")
+    for sowing in @sowings {
+      if sowing.season == season { text.add("  {@sowing_job(sowing)}\n") }
+    }
+
+    for id in @grown {
+      line = @model.lines[id]
+      if line.ready == season + 1 and not line.parents.is_empty() {
+        text.add("  {@pollination_job(id)}\n")
+      }
+    }
+
+    for want in @model.wants {
+      if @model.lines[want.line].ready == season {
+        text.add("  Done: {counted(want.plants, "plant")} of {@label(want.line)}.\n")
+      }
+    }
+  }
+
+  text
+}
+
+fn Plan.sowing_job(self, sowing: Sowing) -> Text {
+  line = @model.lines[sowing.line]
+  var job = "Sow {counted(sowing.seeds, "seed")} of {@label(sowing.line)}."
+  traits = @model.traits(line.asks)
+  if not traits.is_empty() {
+    qualifying: Text = if line.kept == line.seed {
+      "all"
+    } else {
+      share(line.seed, plant => line.kept.has(plant))
+    }
+
+    job.add(" Select {traits.join(", ")} ({qualifying} qualify).")
+  }
+
+  uses = sowing.uses.map(use => {
+    purpose: Text = if use.offspring is some(id) { "for {@label(id)}" } else { "wanted" }
+    "{use.plants.with_commas()} {purpose}"
+  })
+
+  keep = " Keep {counted(sowing.keep(), "plant")}"
+  if uses.size > 1 { return "{job}{keep}: {uses.join(", ")}." }
+  if sowing.seeds > sowing.keep() { "{job}{keep}." } else { job }
+}
+
+fn Plan.pollination_job(self, id: Int) -> Text {
+  sides = @model.lines[id].parents.map(parent => {
+    plants = @parent_plants(parent, id)
+    note = if plants > 1 and @gives_one_seed_each(parent, id) { ", one seed from each" } else { "" }
+    "{@label(parent)} ({counted(plants, "plant")}{note})"
+  })
+
+  verb = if sides.size == 1 { "Self" } else { "Cross" }
+  "{verb} {sides.join(" x ")}. Harvest {counted(@harvest(id), "seed")} of {@label(id)}."
+}
