@@ -60,6 +60,11 @@ test "a gene that nothing wanted selects later doesn't make a parent mixed" {
   expect counts("{two_backcrosses}  Unused = BC2 then self selecting B") == counts(two_backcrosses)
 }
 
+test "the largest count is accepted" {
+  expect counts("want {max_count - 1} plants of Farm  want 1 plant of Farm")
+    == "Farm {max_count}>{max_count}"
+}
+
 test "a count that's too large is refused" {
   expect counts("want 1000000000000000000 plants of Farm  want 1 plant of Farm") fails TooMany {
     line: 0,

@@ -46,6 +46,11 @@ test "a shared line shows all its names and uses, and is crossed once" {
   expect report.starts_with("No sowing is left to chance.\n")
 }
 
+test "a line with three names shows them all" {
+  expect report_for("Two = F1  Three = Farm x Wild  want 1 plant of Three")
+    .contains("\nF1 = Two = Three ")
+}
+
 test "single-seed descent is spelled out" {
   expect report_for("F3 = F1 then self 2 times then select fixed A  want 1 plant of F3")
     .contains("Self F3:1 (7 plants, one seed from each). Harvest 7 seeds of F3.\n")

@@ -62,5 +62,9 @@ test "a setting has to be in range, and given only once" {
   expect mistake_in(each("confidence 100%", "confidence 0%"))
     == "0: the confidence has to be above 0% and below 100%"
   expect mistake_in("germination 0%") == "0: the germination has to be above 0%"
+  expect mistake_in("germination 101%")
+    == "12: expected a percentage from 0% to 100%, but found '101'"
+  expect mistake_in("yield 5 seeds per plant")
+    == "18: expected 'crossed' or 'selfed', but found 'plant'"
   expect mistake_in("confidence 9% confidence 8%") == "14: the confidence is already set"
 }

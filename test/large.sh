@@ -27,6 +27,14 @@ echo "$founders  want 1 plant of Farm x Wild then backcross to Farm 2000 times s
 "$PROGRAM" deep.cross > deep.plan
 test "$(grep -c '^Season' deep.plan)" = 2002
 
+awk -v founders="$founders" 'BEGIN {
+  expression = "Wild"
+  for (depth = 0; depth < 990; depth++) expression = "Farm x (" expression ")"
+  print founders "  want 1 plant of " expression
+}' > nested.cross
+"$PROGRAM" nested.cross > nested.plan
+test "$(grep -c '^Season' nested.plan)" = 991
+
 # The normal approximation gives about 4,000,180,189.
 echo "$founders  want 1000000000 plants of Farm x Wild then self selecting fixed G" > many.cross
 "$PROGRAM" many.cross > many.plan
