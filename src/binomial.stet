@@ -91,8 +91,6 @@ pub proof fn geometric_bound(good: Int, bad: Int, seeds: Int, keep: Int) {
 pub proof fn another_seed_never_hurts(good: Int, bad: Int, seeds: Int, keep: Int) {
   require good >= 0, bad >= 0, seeds >= 0
   claim shortfalls(good, bad, seeds + 1, keep) <= (good + bad) * shortfalls(good, bad, seeds, keep)
-
-  terms_add_up(good, bad, seeds, keep)
 }
 
 pub proof fn sure_seeds_never_fall_short(good: Int, seeds: Int, keep: Int) {

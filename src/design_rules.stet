@@ -82,12 +82,10 @@ proof fn narrowing_is_possible_if_a_plant_qualifies(
       design.keeps_plant_with(requirement, gene, line)
         == can_narrow(design.pedigree, design.pedigree.lines[line].recipe, gene, requirement)
     } by {
+      // Each genotype is kept just if the parents give it and the line's selection allows it.
       pedigree.keeps_all_that_qualifies(design.pedigree, line, gene, :absent)
       pedigree.keeps_all_that_qualifies(design.pedigree, line, gene, :het)
       pedigree.keeps_all_that_qualifies(design.pedigree, line, gene, :fixed)
     }
-
-    prove design.has_plants_with(traits, line)
-      == every gene, requirement in added { design.keeps_plant_with(requirement, gene, line) }
   }
 }

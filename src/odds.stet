@@ -23,6 +23,7 @@ pub fn seeds_to_sow(keep: Count, chance: Fraction, risk: Fraction) -> Count? {
   goal = Goal { keep, seed: Odds(chance), risk: Odds(risk) }
   var too_few: Int = keep - 1, enough: Count = keep
   while not goal.is_met_by(enough) {
+    // The answer is above `too_few`.
     invariant keep - 1 <= too_few < enough
     invariant too_few < keep or not is_enough(too_few, keep, chance, risk)
 
@@ -32,6 +33,7 @@ pub fn seeds_to_sow(keep: Count, chance: Fraction, risk: Fraction) -> Count? {
   }
 
   while enough - too_few > 1 {
+    // It's also at most `enough`.
     invariant keep - 1 <= too_few < enough
     invariant too_few < keep or not is_enough(too_few, keep, chance, risk)
     invariant is_enough(enough, keep, chance, risk)
@@ -136,6 +138,7 @@ fn Goal.decide(self, seeds: Count, unit: Nat) -> Bool? {
   var successes = Tail { odds: @seed, seeds, left: seeds - @keep, term, sum: term }
 
   loop {
+    // Rounding is always outward, so each pair of bounds still holds its exact weight.
     invariant shortfalls.tracks(lost) and successes.tracks(won)
 
     shortfalls.advance(proof_only(lost))

@@ -93,9 +93,6 @@ proof fn ratio_keeps_order(
   require low <= high, above >= 0, below > 0
   require next_low * below <= low * above, next_high * below >= high * above
   claim next_low <= next_high
-
-  mul_monotonic(low, high, above)
-  scaling_keeps_order(next_low, next_high, below)
 }
 
 proof fn series_covers_the_rest(tail: Tail, rest: Int, whole: Weight) {
@@ -142,9 +139,6 @@ proof fn bounds_decide(
   }
 
   mul_monotonic(light.outcomes * light.unit, most * light.outcomes_per_unit, light_factor)
-  mul_monotonic(least * light.outcomes_per_unit, heavy.outcomes * light.unit, heavy_factor)
-  scaling_keeps_order(most * light_factor, least * heavy_factor, light.outcomes_per_unit)
-  scaling_keeps_order(light.outcomes * light_factor, heavy.outcomes * heavy_factor, light.unit)
 }
 
 proof fn more_seeds_are_enough(seeds: Int, more: Int, keep: Int, chance: Fraction, risk: Fraction) {

@@ -26,8 +26,6 @@ pub fn Recipe.selected_genes(self) -> Set<Size> {
 
   var genes = Set<Size>()
   for gene, requirement in @selection {
-    invariant every other: Size { genes.has(other) == (other < gene and @selects(other)) }
-
     if requirement != :anything { genes.add(gene) }
   }
 
@@ -216,6 +214,7 @@ proof fn possible_if_parents_can_produce(pedigree: Pedigree, recipe: Recipe, sow
       recipe.selection[gene].allows(genotype) and pedigree.can_give(recipe.origin, gene, genotype)
     }
   } by {
+    // The seed has each genotype just if the parents can give it.
     seed_has_what_parents_give(pedigree, recipe.origin, gene, sown[gene], :absent)
     seed_has_what_parents_give(pedigree, recipe.origin, gene, sown[gene], :het)
     seed_has_what_parents_give(pedigree, recipe.origin, gene, sown[gene], :fixed)

@@ -168,11 +168,7 @@ fn risk_per_sowing(conditions: Conditions, risky_sowings: Size) -> Fraction {
 
   risk = conditions.confidence.fraction.complement() else panic("a percentage is at most 100")
   match conditions.scope {
-    :whole_plan if risky_sowings > 1 => {
-      share = risk.divided_by(risky_sowings)
-      proof shares_add_up(conditions.confidence.fraction, risk, share, risky_sowings)
-      share
-    }
+    :whole_plan if risky_sowings > 1 => risk.divided_by(risky_sowings)
     :whole_plan | :per_sowing => risk
   }
 }

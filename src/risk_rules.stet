@@ -56,22 +56,6 @@ spec fn is_share_of_risk(risk: Fraction, conditions: Conditions, risky_sowings: 
   conditions.confidence.fraction.equals(whole - shares * risk.numerator.value(), whole)
 }
 
-proof fn shares_add_up(confidence: Fraction, risk: Fraction, share: Fraction, shares: Int) {
-  spec whole = confidence.denominator.value()
-  spec rest = whole - confidence.numerator.value()
-
-  require risk.equals(rest, whole)
-  require share.equals(risk.numerator.value(), risk.denominator.value() * shares)
-
-  claim share.equals(rest, whole * shares)
-
-  scaling_keeps_order(
-    share.numerator.value() * whole * shares,
-    rest * share.denominator.value(),
-    risk.denominator.value(),
-  )
-}
-
 proof fn every_risky_sowing_is_counted(plan: Plan, design: Design) {
   require plan.work.size == plan.slots.size
   require every id, work in plan.work { follows_slot(work.sowings, id, plan.slots[id], plan.work) }
