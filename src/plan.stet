@@ -133,7 +133,13 @@ pub fn make(design: Design) -> Plan {
     seeds = total(id, sowings.values().map(sowing => sowing.seeds))
     parents = count_parents(design, id, seeds, selected_later[id])
     proof later_selections_decide_mixing(parents, id, selected_later[id], design.pedigree, slots)
+    spec before = work
     work[id] = Work { sowings, seeds, parents }
+    prove every done in id..lines.size {
+      follows_slot(work[done].sowings, done, slots[done], work)
+    } by {
+      only_offspring_matter(work[done].sowings, done, slots[done], before, work)
+    }
   }
 
   plan = Plan { slots, work, risky_sowings, risk }

@@ -72,6 +72,7 @@ spec fn Parent.seeds_each(self, origin: Origin, conditions: Conditions) -> Int {
 
 // The line is sown in just the seasons of its slot, with the plants that each purpose asks for.
 spec fn follows_slot(sowings: Map<Season, Sowing>, id: LineId, slot: Slot, work: [Work]) -> Bool {
+  opaque
   sowings.size == slot.sowings.size
     and (every season, _ in sowings { slot.sowings.has(season) })
     and every season, purposes in slot.sowings {
@@ -101,6 +102,19 @@ spec fn has_every_use(id: LineId, slot: Slot, work: [Work]) -> Bool {
       or (plants_asked(id, purpose, work) is some(plants)
         and work[id].sets_aside(plants * times, purpose, season))
   }
+}
+
+// A line's sowings stay right when the work of an earlier line is filled in.
+proof fn only_offspring_matter(
+  sowings: Map<Season, Sowing>,
+  id: LineId,
+  slot: Slot,
+  before: [Work],
+  after: [Work],
+) {
+  require follows_slot(sowings, id, slot, before), before.size == after.size
+  require every offspring in id + 1..after.size { identical(before[offspring], after[offspring]) }
+  claim follows_slot(sowings, id, slot, after)
 }
 
 proof fn purposes_become_uses(id: LineId, slot: Slot, work: [Work]) {
