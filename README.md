@@ -64,21 +64,39 @@ Selecting that parent to one genotype, as with `het A` or `fixed A`, makes the p
 ## What's proved, and what's tested
 
 These are proved for every pedigree:
-- A line is made only in a season in which its parents are sown and have plants set aside for it.
-  Nothing is sown before its seed has been harvested or has arrived.
-- The fraction that qualifies is exactly what Punnett squares give for independent genes, from the
-  parent plants that were kept. That a fraction was reduced without loss is checked on every run.
-- A generation's selection is refused exactly when none of its plants could meet it.
-- Two lines are shared exactly when they have the same parents and the same selection.
-- Each harvest covers its line's sowings, each sowing keeps enough plants for all their uses, and
-  the parents are enough to give the harvest at the stated yield.
+- **Seasons.** A line is made only in a season in which its parents are sown. Nothing is sown before
+  its seed has been harvested or has arrived.
+- **Fractions.** The fraction that qualifies is exactly what Punnett squares give for independent
+  genes, from the parent plants that were kept.
+- **Selections.** Selecting in a generation is refused exactly when none of its plants has the
+  traits, or a gene is undeclared or listed twice. Otherwise it keeps just the plants that have them.
+- **Sharing.** Two lines are shared exactly when they have the same parents and the same selection.
+- **Plants.** Each use has plants of its own, even each side of `A x A` and each of two equal `want`
+  statements. A sowing keeps just the plants for its uses.
+- **Harvests.** Each harvest equals its line's sowings, and comes from the fewest parent plants that
+  can give it.
+- **Sowing counts.** Each is the fewest seeds whose exact binomial chance of falling short is within
+  its risk, given that line's fraction and the germination.
+- **Risks.** The sowings that could fall short are all counted, and their risks add up to just what
+  the confidence leaves. With `per sowing`, each has all of that.
+- **One seed from each.** A parent is held to that exactly when it varies in a gene that's selected
+  in its offspring, or in any grown line that's bred from them.
+
+The proofs begin after the expressions are read, and end before the plan is printed. They cover the
+runs that finish, and don't rule out a crash. That a fraction was reduced without loss is checked on
+every run.
 
 These are only tested:
-- Reading the expressions, expanding them into a pedigree, and printing the plan. Generated programs
-  are compared with a separate model that follows whole plants.
-- That the sowing counts meet the confidence. Small counts are compared with an exact binomial model,
-  and printed plans are grown with random gametes in a simulated glasshouse.
+- Reading the expressions, turning their steps into generations, refusing a backcross to a line
+  that isn't an ancestor, and printing. Random programs use the whole language, with up to four
+  genes. Their refusals and their whole printed plans are compared with those of a separate model,
+  which follows whole plants. It skips about one plan in six, for a sowing of over 3,000 seeds.
+- That the last three proved rules together give the confidence. That takes seeds to qualify
+  independently, and the plants that are kept to be a fair sample of those that qualify. Printed plans
+  are grown with random gametes in a simulated glasshouse.
+- That a whole plan is refused as too large only when a count would pass 10^18.
 
 A plan with 2,000 wanted lines and 50 genes takes about a second and 300 MB. A sowing that keeps a
 billion plants takes under a second to count. That time grows with the square root of the plants
-kept, so counts in the trillions take minutes or more.
+kept, so counts in the trillions take minutes or more. Nothing limits `times`, so many millions of
+generations run out of memory.
