@@ -116,3 +116,11 @@ test "over many tries, a plan succeeds about as often as it promises, and no les
   // At exactly 80%, the count would be 1,600 with a standard deviation of 18.
   expect 1600 - 3 * 18 <= successes <= 1800
 }
+
+test "a plan that would have trillions of plants counted is refused at once" {
+  expect compile("""
+    genes A, B, C, D, E, F, G  germination 90%  line Farm  line Wild has A, B, C, D, E, F, G
+    Stack = Farm x Wild then backcross to Farm 6 times then select A, B, C, D, E, F, G
+    want 3 plants of Stack
+    """) fails Mistake { message: "a generation of Stack needs more than 1,000,000,000 plants", .. }
+}
