@@ -8,12 +8,13 @@ part odds_rules
 import big { Nat }
 import ./binomial
 import ./fraction { Fraction, divide_exactly, nat }
-import ./quantities { Count, max_count }
+import ./quantities { Count, max_count, max_kept_by_chance }
 
 // Returns the fewest seeds for which the chance of getting fewer than `keep` plants is at most
 // `risk`, or none if that's more than a Count holds.
 pub fn seeds_to_sow(keep: Count, chance: Fraction, risk: Fraction) -> Count? {
   require not chance.is_zero(), not risk.is_zero()
+  proved require is_quick_to_count(keep, chance)
   claim if result is some(seeds) { seeds >= keep }
   claim if result is some(seeds) { is_fewest(seeds, keep, chance, risk) }
   claim if result is none { not is_enough(max_count, keep, chance, risk) }
@@ -47,6 +48,10 @@ pub fn seeds_to_sow(keep: Count, chance: Fraction, risk: Fraction) -> Count? {
   }
 
   enough
+}
+
+pub fn is_quick_to_count(keep: Count, chance: Fraction) -> Bool {
+  keep <= max_kept_by_chance or chance.is_one()
 }
 
 // The chance that fewer than `keep` of the seeds qualify is at most `risk`.

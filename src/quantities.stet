@@ -7,6 +7,10 @@ pub const max_count = 1_000_000_000_000_000_000
 
 pub type Count = Int where 1 <= it <= max_count
 
+// The most plants that a sowing can keep if it could fall short. The time to count its seeds grows
+// with the square root of its plants, and is a few seconds at most for this many.
+pub const max_kept_by_chance = 1_000_000_000
+
 // `digits` is the number as it was written, such as 99.5.
 pub data Percentage { digits: Text, fraction: Fraction }
 
