@@ -8,6 +8,9 @@
   so a plant is selected and crossed in the same season.
 - **How much seed does a plant give?** The spec doesn't say. The defaults of 20 from crossing and 100
   from selfing are guesses, which a breeder should check.
+- **How large may a plan be?** The spec gives no limit. A sowing that could fall short may keep up to
+  a billion plants, since counting more can take hours. A lower limit would refuse more of the plans
+  that nobody could grow.
 
 ## Rules that must always hold
 1. No cross is scheduled before both parents are available, and both are growing in that season.
@@ -36,4 +39,5 @@
 - In the table of lines, a fraction beside a gene is the chance for any one plant. The confidence
   covers only the genes that are selected.
 - Only the first mistake is reported, and then no plan is printed.
-- Counts go up to 10^18, and brackets nest up to about 1,000 deep. Beyond those it's an error.
+- Counts go up to 10^18, a sowing that could fall short keeps up to a billion plants, and brackets
+  nest up to about 1,000 deep. Beyond those it's an error.

@@ -94,9 +94,8 @@ These are only tested:
 - That the last three proved rules together give the confidence. That takes seeds to qualify
   independently, and the plants that are kept to be a fair sample of those that qualify. Printed plans
   are grown with random gametes in a simulated glasshouse.
-- That a whole plan is refused as too large only when a count would pass 10^18.
+- That a whole plan is refused as too large only when it passes a limit in NOTES.md.
 
-A plan with 2,000 wanted lines and 50 genes takes about a second and 300 MB. A sowing that keeps a
-billion plants takes under a second to count. That time grows with the square root of the plants
-kept, so counts in the trillions take minutes or more. Nothing limits `times`, so many millions of
-generations run out of memory.
+A plan with 2,000 wanted lines and 50 genes takes about a second and 300 MB. A sowing that could
+fall short may keep up to a billion plants, and then takes a few seconds at most to count. Nothing
+limits `times`, so many millions of generations run out of memory.

@@ -1,7 +1,6 @@
 // Turns a breeding program's text into its plan's text. Nothing here uses a port.
 import ./design
 import ./plan { TooMany }
-import ./quantities { max_count }
 import ./report
 import ./syntax
 import ./tokens { Mistake }
@@ -12,11 +11,12 @@ pub fn compile(source: Str) -> Text fails Mistake {
     fail Mistake { at: source.size, message: "nothing is wanted; add 'want 1 plant of' and a line" }
   }
 
-  counted = plan.make(expanded) catch TooMany { line } {
+  counted = plan.make(expanded) catch TooMany { line, limit } {
     statement = expanded.first_made_by[line]
+    most = "{limit.most.with_commas()} {limit.name}"
     fail Mistake {
       at: statement.at,
-      message: "a generation of {statement.text} needs more than {max_count.with_commas()} seeds",
+      message: "a generation of {statement.text} needs more than {most}",
     }
   }
 

@@ -6,7 +6,7 @@ import ./design { Design }
 import ./fraction { Fraction }
 import ./odds
 import ./pedigree { Line, LineId, Origin, Pedigree, Recipe, Season }
-import ./quantities { Count, max_count }
+import ./quantities { Count, max_count, max_kept_by_chance }
 import ./schedule { Purpose, Slot }
 
 pub data Plan {
@@ -34,8 +34,13 @@ pub data Use { purpose: Purpose, plants: Count }
 // If `is_mixed`, each plant gives only one seed.
 pub data Parent { plants: Count, is_mixed: Bool }
 
-// The line needs more seeds or plants than a Count holds.
-pub data TooMany { line: LineId }
+// The line needs more seeds or plants than can be counted.
+pub data TooMany { line: LineId, limit: Limit }
+
+pub table Limit | most: Count {
+  seeds         | max_count
+  plants        | max_kept_by_chance
+}
 
 pub fn make(design: Design) -> Plan {
   claim if succeeds {
@@ -265,7 +270,8 @@ fn count_sowings(
 
     uses = purposes.map(purpose => Use { purpose, plants: plants_for(id, purpose, work) })
     keep = total(id, uses.map(use => use.plants))
-    seeds = odds.seeds_to_sow(keep, chance, risk) else fail TooMany { line: id }
+    if not odds.is_quick_to_count(keep, chance) { fail TooMany { line: id, limit: :plants } }
+    seeds = odds.seeds_to_sow(keep, chance, risk) else fail TooMany { line: id, limit: :seeds }
     sowings[season] = Sowing { seeds, keep, uses }
     prove sowings[season].serves(purposes, id, work)
   }
@@ -290,7 +296,7 @@ fn total(id: LineId, counts: [Count]) -> Count {
 
   var sum = counts[0]
   for at in 1..counts.size {
-    sum = Count.of(sum + counts[at]) else fail TooMany { line: id }
+    sum = Count.of(sum + counts[at]) else fail TooMany { line: id, limit: :seeds }
   }
 
   sum

@@ -68,5 +68,13 @@ test "the largest count is accepted" {
 test "a count that's too large is refused" {
   expect counts("want 1000000000000000000 plants of Farm  want 1 plant of Farm") fails TooMany {
     line: 0,
+    limit: :seeds,
   }
+}
+
+// test/large.sh has a sowing that keeps just a billion.
+test "a sowing that could fall short can't keep more than a billion plants, over all its uses" {
+  wants = "want 1000000000 plants of Farm  want 1 plant of Farm"
+  expect counts(wants) == "Farm 1000000001>1000000001"
+  expect counts("germination 90%  {wants}") fails TooMany { line: 0, limit: :plants }
 }
