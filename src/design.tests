@@ -57,3 +57,16 @@ test "a backcross is to an ancestor" {
   expect mistake_in("line Other  L = F1 then backcross to Other")
     == "a backcross has to be to an ancestor; for another line, write 'cross with'"
 }
+
+test "a line is still an ancestor if its plants were selected before they were bred from" {
+  expect is_same_line(
+    "Farm x (Wild then select A) then backcross to Wild",
+    "Farm x (Wild then select A) x Wild",
+  )
+  expect mistake_in(
+    each(
+      "L = F1 then select A then self then backcross to F1",
+      "F2 = F1 then self  Best = F2 then select fixed A  L = Best x Farm then backcross to F2",
+    )
+  ) == "no mistake"
+}
