@@ -198,7 +198,7 @@ fn Breeder.slips(edit self) -> Bool { @is_careless and @rng.below(3) == 0 }
 
 fn Breeder.backcross(edit self, edit expression: Expression) {
   all = List.filled_by(@model.lines.size, id => Int(id))
-  ancestors = all.filter(id => @model.lines[expression.line].descends_from(@model.lines[id]))
+  ancestors = all.filter(id => @model.is_bred_from(expression.line, id))
   choices = if @slips() { all } else { ancestors }
   if choices.is_empty() { return }
   parent = one_of(edit @rng, choices)
@@ -239,6 +239,11 @@ fn Breeder.choose_traits(edit self, line: Int) -> List<Ask> {
   }
 
   asks
+}
+
+// Returns a `select` step that some of the line's plants pass, or sometimes nothing.
+pub fn Breeder.any_selection(edit self, line: Int) -> Text {
+  @clause(" then select", @choose_traits(line))
 }
 
 // If no plant qualifies, this notes the mistake and goes on from the line as it was.

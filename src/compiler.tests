@@ -14,6 +14,15 @@ test "a program is refused just when the model finds a mistake in it" (seed: u64
   expect breeder.refusals.is_empty()
 }
 
+test "any line can be crossed back to, however its plants were selected" (seed: u64) {
+  var breeder = Breeder(seed)
+  for name, line in copy breeder.model.names {
+    selection = breeder.any_selection(line)
+    statement = "Back = {name}{selection} then self then backcross to {name}"
+    expect design.expand(syntax.parse("{breeder.program()}\n{statement}")).names.has("Back")
+  }
+}
+
 test "lines are shared just when the model's histories match" (seed: u64) {
   breeder = Breeder(seed)
   ids = design.expand(syntax.parse(breeder.program())).names

@@ -96,6 +96,15 @@ pub data Model {
   statement: Text = "",
 }
 
+// All the plants of one of the line's forebears are plants of `other`, whatever selected them.
+pub fn Model.is_bred_from(self, line: Int, other: Int) -> Bool {
+  @lines.any(forebear => {
+    @lines[line].descends_from(forebear)
+      and forebear.ancestry == @lines[other].ancestry
+      and forebear.kept.all((plant, _) => @lines[other].kept.has(plant))
+  })
+}
+
 pub fn Model.gamete_kinds(self) -> Int { 1 << @genes.size }
 
 // Returns the traits as a breeder writes them.
