@@ -33,7 +33,8 @@
   the fewest seeds that meet its part, so the plan's real chance can be above the confidence.
 - Selections match if they ask the same of each gene, in any order or grouping. `A` and `het A` don't
   match, even where they'd keep the same plants, and nor do `A` and no selection.
-- In a backcross, the recurrent parent gives the pollen.
+- In a backcross, the recurrent parent gives the pollen. It counts as an ancestor if it includes all
+  the plants of a generation that was bred from, so `Wild` does where `Wild then select A` was crossed.
 - A shared line goes by its first name. One with no name is numbered after the statement that first
   made it, as in `Rust:2` or `want:1`.
 - In the table of lines, a fraction beside a gene is the chance for any one plant. The confidence

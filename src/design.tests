@@ -70,3 +70,12 @@ test "a line is still an ancestor if its plants were selected before they were b
     )
   ) == "no mistake"
 }
+
+test "a selection from an ancestor is one too, just if it keeps all the plants that were bred from" {
+  expect mistake_in("L = F1 then backcross to (Wild then select A)") == "no mistake"
+  expect mistake_in("""
+    F2 = F1 then self
+    L = (F2 then select A) x Farm then backcross to (F2 then select fixed A)
+    """)
+    .starts_with("a backcross has to be to an ancestor")
+}

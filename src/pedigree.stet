@@ -34,6 +34,16 @@ pub fn Recipe.selected_genes(self) -> Set<Size> {
 
 pub data Line { recipe: Recipe, generation: Generation }
 
+// Returns true if every plant that this line keeps is also a plant of the other.
+fn Line.is_part_of(self, other: Line) -> Bool {
+  if @recipe.origin != other.recipe.origin { return false }
+  for gene, ratio in @generation.kept {
+    if not ratio.share(other.recipe.selection[gene]).is_one() { return false }
+  }
+
+  true
+}
+
 pub type Pedigree {
   pub readonly gene_count: Size,
   pub readonly lines: List<Line> = [],
@@ -258,11 +268,12 @@ pub spec fn Pedigree.traces_to(self, id: Int, ancestor: Int) -> Bool {
   }
 }
 
+// Returns true if the line was bred from plants of `ancestor`, even if they were selected first.
 pub fn Pedigree.descends_from(self, id: LineId, ancestor: LineId) -> Bool {
   var to_visit = @lines[id].recipe.origin.parents(), seen = Set<LineId>()
   while to_visit.pop() is some(next) {
-    if next == ancestor { return true }
-    if next < ancestor or seen.has(next) { continue }
+    if seen.has(next) { continue }
+    if @lines[next].is_part_of(@lines[ancestor]) { return true }
     seen.add(next)
     to_visit.append(@lines[next].recipe.origin.parents())
   }
