@@ -68,3 +68,10 @@ test "a reader that goes away ends the tool with 141" with scenarios {
     expect process.wait_for_exit(1m) == 141
   })
 }
+
+test "a comment ends at a carriage return" with scenarios {
+  with_tool(() => {
+    input = "line Farm\rline Wild\rwant 1 plant of Farm x Wild  # the F1\r  then self\r"
+    expect run_command("", input: input).stdout.contains("Self want:1")
+  })
+}
