@@ -75,3 +75,34 @@ test "a comment ends at a carriage return" with scenarios {
     expect run_command("", input: input).stdout.contains("Self want:1")
   })
 }
+
+// These are all that Unicode lists as ending a line.
+table LineBreak       | written: Str {
+  line_feed           | "\n"
+  windows             | "\r\n"
+  carriage_return     | "\r"
+  vertical_tab        | "\u{b}"
+  form_feed           | "\u{c}"
+  next_line           | "\u{85}"
+  line_separator      | "\u{2028}"
+  paragraph_separator | "\u{2029}"
+}
+
+test "no mix of line breaks changes a plan" (breaks: [LineBreak; 16]) with scenarios {
+  var input = ""
+  for at, line in example.utf8_lossy().lines() {
+    input.add("{line}  # a note{breaks[at % breaks.size].written}")
+  }
+
+  with_tool(() => {
+    expect run_command("", input: input) == CommandResult { stdout: example_plan.utf8_lossy() }
+  })
+}
+
+test "each kind of line break counts as one line in a mistake's place" with scenarios {
+  input = "line A  # ours\n\nwant 1 plant of B".replace("\n", each(LineBreak.all).written)
+  with_tool(() => {
+    expect run_command("", input: input)
+      == refusal(1, "<stdin>:3:17: no line called B is declared above")
+  })
+}
