@@ -39,6 +39,7 @@
   made it, as in `Rust:2` or `want:1`.
 - In the table of lines, a fraction beside a gene is the chance for any one plant. The confidence
   covers only the genes that are selected.
+- A line, and so a comment, ends at any of Unicode's line breaks, including a CR by itself.
 - Only the first mistake is reported, and then no plan is printed.
 - Counts go up to 10^18, a sowing that could fall short keeps up to a billion plants, and brackets
   nest up to about 1,000 deep. Beyond those it's an error.

@@ -19,7 +19,7 @@ fn main() -> u8 {
   input = io.reader_or_stdin(file?.path()).read_all() catch e { return complain(2, "{e}") }
   input_name: Text = if file is some(named) { named.text() } else { "<stdin>" }
   text = input.utf8() else return complain(2, "{input_name}: the text isn't UTF-8")
-  source = text.trim_prefix(byte_order_mark)
+  source = with_line_feeds(text.trim_prefix(byte_order_mark))
 
   plan = compiler.compile(source) catch mistake {
     position = scan.position(source, mistake.at)
@@ -28,6 +28,16 @@ fn main() -> u8 {
 
   io.with_stdout(add => add(plan)) catch e { return complain(3, "the output is incomplete: {e}") }
   0
+}
+
+// Turns every line break into LF, the only one that ends a comment or counts in a mistake's place.
+fn with_line_feeds(text: Str) -> Text {
+  var plain: Text = text
+  for line_break in ["\r\n", "\r", "\u{b}", "\u{c}", "\u{85}", "\u{2028}", "\u{2029}"] {
+    plain = plain.replace(line_break, "\n")
+  }
+
+  plain
 }
 
 // Prints the message on standard error, with any control characters escaped, and returns the code.
