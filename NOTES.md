@@ -10,7 +10,13 @@
   from selfing are guesses, which a breeder should check.
 - **How large may a plan be?** The spec gives no limit. A sowing that could fall short may keep up to
   a billion plants, since counting more can take hours. A lower limit would refuse more of the plans
-  that nobody could grow.
+  that nobody could grow. Nothing limits `times`, so a slip such as `1000000000 times` fills the
+  memory. A limit on seasons would refuse that.
+- **Should wanted plants come from different parents?** They needn't, unless a gene is selected. So
+  `want 100 plants of F1 then self 4 times` takes all 100 from one plant, and they're usually alike,
+  though the table says 15/32 fixed. A mapping population would need one seed from each of 100 plants.
+- **Should a `#` that touches a name be an error?** It starts a comment anywhere, so
+  `line Wild#7 has A` declares a `Wild` with no genes, without a warning.
 
 ## Rules that must always hold
 1. No cross is scheduled before both parents are available, and both are growing in that season.

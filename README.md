@@ -43,7 +43,8 @@ Its plan ends with:
 | `yield 100 seeds per selfed plant` | The seed that one plant gives by itself. |
 
 The last four are optional, and show their defaults. `#` starts a comment, and line breaks are only
-spacing. A name is a letter followed by letters, digits, `_`, `-` or `.`.
+spacing. A name is a letter followed by letters, digits, `_`, `-` or `.`. It can't be a keyword such
+as `x` or `self`, and can't hold a `#`: `Wild#7` is `Wild` and then a comment.
 
 An expression is a line or a cross, `Mother x Father`, and then any number of steps. Brackets group.
 
@@ -91,6 +92,8 @@ These are only tested:
   that isn't an ancestor, and printing. Random programs use the whole language, with up to four
   genes. Their refusals and their whole printed plans are compared with those of a separate model,
   which follows whole plants. It skips about one plan in six, for a sowing of over 3,000 seeds.
+- Which plants each trait means, such as that `A` keeps both `het A` and `fixed A`. The proofs about
+  fractions and selections take that as given.
 - That the last three proved rules together give the confidence. That takes seeds to qualify
   independently, and the plants that are kept to be a fair sample of those that qualify. Printed plans
   are grown with random gametes in a simulated glasshouse.
@@ -98,4 +101,5 @@ These are only tested:
 
 A plan with 2,000 wanted lines and 50 genes takes about a second and 300 MB. A sowing that could
 fall short may keep up to a billion plants, and then takes a few seconds at most to count. Nothing
-limits `times`, so many millions of generations run out of memory.
+limits `times`, so many millions of generations run out of memory. Crossing two selected populations
+again and again can double a fraction's length each time, which is slow after about 25 generations.
