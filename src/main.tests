@@ -106,3 +106,21 @@ test "each kind of line break counts as one line in a mistake's place" with scen
       == refusal(1, "<stdin>:3:17: no line called B is declared above")
   })
 }
+
+const hash_in_name = "a name can't hold '#'; put a space before it to start a comment"
+
+test "a # that touches a name or a number is refused" with scenarios {
+  with_tool(() => {
+    input = """
+      genes A
+      line E
+      line Wild#7 has A
+      want 2 plants of E x Wild#7 then self selecting fixed A
+      """
+    expect run_command("", input: input) == refusal(1, "<stdin>:3:10: {hash_in_name}")
+    expect run_command(
+      "",
+      input: "line E\nline W from season 2# quarantine\nwant 1 plant of E x W\n",
+    ) == refusal(1, "<stdin>:2:21: {hash_in_name}")
+  })
+}
