@@ -1,5 +1,6 @@
 // These tests run the real main on a simulated machine.
 import server/scenarios { CommandResult, run_command, start_command }
+import ./helpers { hash_in_name }
 
 const example: [u8] = embed "../examples/rust.cross"
 const example_plan: [u8] = embed "../examples/rust.plan"
@@ -107,8 +108,6 @@ test "each kind of line break counts as one line in a mistake's place" with scen
   })
 }
 
-const hash_in_name = "a name can't hold '#'; put a space before it to start a comment"
-
 test "a # that touches a name or a number is refused" with scenarios {
   with_tool(() => {
     input = """
@@ -122,5 +121,44 @@ test "a # that touches a name or a number is refused" with scenarios {
       "",
       input: "line E\nline W from season 2# quarantine\nwant 1 plant of E x W\n",
     ) == refusal(1, "<stdin>:2:21: {hash_in_name}")
+  })
+}
+
+test "any other # starts a comment, which may hold anything" with scenarios {
+  input = """
+    #Trial#2
+    genes A
+    confidence 90%# lower
+    line E
+    line W has A\t# was Wild#7
+    want 2 plants of (E x W)#the F1
+      then self selecting fixed A #7
+    """
+  plan = """
+    The whole plan succeeds with at least 90% confidence, over 1 sowing left to chance.
+    It assumes 100% germination, 20 seeds per crossed plant and 100 per selfed plant.
+
+    Line    Seeds  From           Genes of the plants kept
+    E           1  stock          none
+    W           1  stock          A fixed
+    want:1      1  E x W          A het
+    want:2     15  want:1 selfed  A fixed
+
+    Season 1
+      Sow 1 seed of E.
+      Sow 1 seed of W.
+      Cross E (1 plant) x W (1 plant). Harvest 1 seed of want:1.
+
+    Season 2
+      Sow 1 seed of want:1.
+      Self want:1 (1 plant). Harvest 15 seeds of want:2.
+
+    Season 3
+      Sow 15 seeds of want:2. Select fixed A (1/4 qualify). Keep 2 plants.
+      Done: 2 plants of want:2.
+
+    """
+  with_tool(() => {
+    expect run_command("", input: input) == CommandResult { stdout: plan }
   })
 }

@@ -1,3 +1,6 @@
+import unicode
+import ./breeder { Breeder }
+import ./helpers { hash_in_name }
 import ./quantities { Percentage }
 
 fn mistake_in(text: Str) -> Text {
@@ -67,4 +70,35 @@ test "a setting has to be in range, and given only once" {
   expect mistake_in("yield 5 seeds per plant")
     == "18: expected 'crossed' or 'selfed', but found 'plant'"
   expect mistake_in("confidence 9% confidence 8%") == "14: the confidence is already set"
+}
+
+type Reading = accepted(Program) | refused(Mistake)
+
+fn reading_of(text: Str) -> Reading {
+  :accepted(parse(text) catch mistake { return :refused(mistake) })
+}
+
+test "a # anywhere in a program is refused if it cuts a word, and is otherwise a comment" (
+  seed: u64,
+) {
+  // The names then have every kind of character that a name can.
+  program = Breeder(seed).program().replace("L", "Lé_-.")
+  for (at, _) in unicode.char_indices(program + "\n") {
+    before = program[..at]
+    after = program[at..]
+    reading = reading_of("{before}#{after}")
+    is_in_comment = before.split('\n').last() is some(line) and line.has('#')
+    follows_gap = before.chars.last() is none | some(' ' | '\n' | '(' | ')' | ',' | '=' | '%' | '×')
+    if is_in_comment or follows_gap {
+      line_end = after.find_or_end('\n')
+      expect reading == reading_of("{before} {" ".repeat(line_end)}{after[line_end..]}")
+    } else {
+      expect reading == :refused(Mistake { at, message: hash_in_name })
+    }
+  }
+}
+
+test "a # in a name doesn't hide a mistake in an earlier word" {
+  expect mistake_in("lines Wild#7") == "0: 'lines' isn't a keyword, and no '=' follows it"
+  expect mistake_in("confidence 9% confidence 8% F#1 = A") == "14: the confidence is already set"
 }
