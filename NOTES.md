@@ -15,8 +15,6 @@
 - **Should wanted plants come from different parents?** They needn't, unless a gene is selected. So
   `want 100 plants of F1 then self 4 times` takes all 100 from one plant, and they're usually alike,
   though the table says 15/32 fixed. A mapping population would need one seed from each of 100 plants.
-- **Should a `#` that touches a name be an error?** It starts a comment anywhere, so
-  `line Wild#7 has A` declares a `Wild` with no genes, without a warning.
 
 ## Rules that must always hold
 1. No cross is scheduled before both parents are available, and both are growing in that season.
@@ -28,6 +26,7 @@
    asked for.
 6. The plan never has me sow seed that it didn't have me harvest, or use plants that it didn't have
    me keep.
+7. A `#` that touches the end of a name never silently drops part of my program.
 
 ## Other rules
 - A line is made once, in the first season that its parents allow, and its seed is stored without
@@ -46,6 +45,7 @@
 - In the table of lines, a fraction beside a gene is the chance for any one plant. The confidence
   covers only the genes that are selected.
 - A line, and so a comment, ends at any of Unicode's line breaks, including a CR by itself.
-- Only the first mistake is reported, and then no plan is printed.
+- Only the first mistake is reported, and then no plan is printed. A word that a `#` cuts short is
+  reported at the `#`, even if it's wrong in another way too, as in `line x#7`.
 - Counts go up to 10^18, a sowing that could fall short keeps up to a billion plants, and brackets
   nest up to about 1,000 deep. Beyond those it's an error.

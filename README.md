@@ -42,9 +42,11 @@ Its plan ends with:
 | `yield 20 seeds per crossed plant` | The seed that one plant gives, as either parent of a cross. |
 | `yield 100 seeds per selfed plant` | The seed that one plant gives by itself. |
 
-The last four are optional, and show their defaults. `#` starts a comment, and line breaks are only
-spacing. A name is a letter followed by letters, digits, `_`, `-` or `.`. It can't be a keyword such
-as `x` or `self`, and can't hold a `#`: `Wild#7` is `Wild` and then a comment.
+The last four are optional, and show their defaults. Line breaks are only spacing. A name is a letter
+followed by letters, digits, `_`, `-` or `.`. It can't be a keyword such as `x` or `self`.
+
+`#` starts a comment, which may hold anything. But straight after a name, a keyword or a number it's
+a mistake, so `Wild#7` is refused. `Wild #7` is `Wild` and then a comment, so write `Wild-7`.
 
 An expression is a line or a cross, `Mother x Father`, and then any number of steps. Brackets group.
 

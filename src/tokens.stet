@@ -29,21 +29,39 @@ pub fn Reader.position(edit self) -> Size {
 // Returns the next word, number or symbol without consuming it. It's empty at the end of the text.
 pub fn Reader.peek(self) -> Text {
   var ahead = copy @scanner
-  next_token(edit ahead)
+  token = next_token(edit ahead)
+  refuse_hash_after(token, ahead)
+  token
 }
+
+fn is_word_char(c: Char) -> Bool { unicode.is_letter(c) or c is '0'..='9' | '_' | '-' | '.' }
 
 fn next_token(edit scanner: scan.Scanner) -> Text {
   _ = scanner.skip_to_token()
-  word = scanner.eat_chars_while(c => unicode.is_letter(c) or c is '0'..='9' | '_' | '-' | '.')
+  word = scanner.eat_chars_while(is_word_char)
   if not word.is_empty() { return word }
   symbol = scanner.next() else return ""
   "{symbol}"
 }
 
+// In `Wild#7`, the # is meant as part of the name, so a comment would silently drop the rest of the
+// line. `scanner` is just past the token.
+fn refuse_hash_after(token: Str, scanner: scan.Scanner) {
+  if scanner.peek() == '#' and token.chars.all(is_word_char) {
+    fail Mistake {
+      at: scanner.offset(),
+      message: "a name can't hold '#'; put a space before it to start a comment",
+    }
+  }
+}
+
 // Consumes the token if it comes next, and returns whether it did.
 pub fn Reader.eat(edit self, token: Str) -> Bool {
-  if @peek() != token { return false }
-  _ = next_token(edit @scanner)
+  // `peek` would refuse a # after some other token, before the caller reports an earlier mistake.
+  var ahead = copy @scanner
+  if next_token(edit ahead) != token { return false }
+  refuse_hash_after(token, ahead)
+  @scanner = ahead
   true
 }
 
