@@ -7,6 +7,11 @@ pub const max_count = 1_000_000_000_000_000_000
 
 pub type Count = Int where 1 <= it <= max_count
 
+// The most generations that one step can make. Each takes memory, so a slip has to be refused.
+pub const max_times = 100
+
+pub type Times = Int where 1 <= it <= max_times
+
 // The most plants that a sowing can keep if it could fall short. The time to count its seeds grows
 // with the square root of its plants, and is a few seconds at most for this many.
 pub const max_kept_by_chance = 1_000_000_000

@@ -1,7 +1,7 @@
 // Parses a breeding program, whose language README.md describes. Names are resolved later.
 import ./conditions { Conditions, Confidence, Germination }
 import ./genetics { Requirement }
-import ./quantities { Count }
+import ./quantities { Count, Times }
 import ./tokens { Mistake, Name, Reader }
 
 pub data Program {
@@ -34,7 +34,7 @@ pub type Action =
   | select(List<Trait>)
 
 // The traits are selected in every one of the generations.
-pub data Repetition { generations: Count, traits: List<Trait> }
+pub data Repetition { generations: Times, traits: List<Trait> }
 
 pub fn parse(text: Str) -> Program {
   var reader = Reader(text), program = Program {}, given_settings = Set<Text>()

@@ -102,3 +102,22 @@ test "a # in a name doesn't hide a mistake in an earlier word" {
   expect mistake_in("lines Wild#7") == "0: 'lines' isn't a keyword, and no '=' follows it"
   expect mistake_in("confidence 9% confidence 8% F#1 = A") == "14: the confidence is already set"
 }
+
+test "a step can be repeated from 1 to 100 times" {
+  step = each("self", "backcross to A")
+  for times in 1..=100 {
+    [:definition(_, expression)] =
+      parse("L = A then {step} {times} times").statements else panic("there's one definition")
+    expect expression.steps[0].action is :selfing(repetition) | :backcross(_, repetition)
+      and repetition.generations == times
+  }
+}
+
+test "any other number of times is refused at the number" (distance: u64) {
+  for start in ["L = A then self ", "want 1 plant of A x (B then backcross to A "] {
+    for number in ["0", "{101 + i128(distance)}", "-{distance}", "{distance}.5", "9".repeat(30)] {
+      expect mistake_in("{start}{number} times")
+        == "{start.size}: expected a whole number from 1 to 100, but found '{number}'"
+    }
+  }
+}
