@@ -10,8 +10,7 @@
   from selfing are guesses, which a breeder should check.
 - **How large may a plan be?** The spec gives no limit. A sowing that could fall short may keep up to
   a billion plants, since counting more can take hours. A lower limit would refuse more of the plans
-  that nobody could grow. Nothing limits `times`, so a slip such as `1000000000 times` fills the
-  memory. A limit on seasons would refuse that.
+  that nobody could grow.
 - **Should wanted plants come from different parents?** They needn't, unless a gene is selected. So
   `want 100 plants of F1 then self 4 times` takes all 100 from one plant, and they're usually alike,
   though the table says 15/32 fixed. A mapping population would need one seed from each of 100 plants.
@@ -47,5 +46,5 @@
 - A line, and so a comment, ends at any of Unicode's line breaks, including a CR by itself.
 - Only the first mistake is reported, and then no plan is printed. A word that a `#` cuts short is
   reported at the `#`, even if it's wrong in another way too, as in `line x#7`.
-- Counts go up to 10^18, a sowing that could fall short keeps up to a billion plants, and brackets
-  nest up to about 1,000 deep. Beyond those it's an error.
+- A step is repeated up to 100 times, other counts go up to 10^18, a sowing that could fall short
+  keeps up to a billion plants, and brackets nest up to about 1,000 deep. Beyond those it's an error.

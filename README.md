@@ -57,6 +57,8 @@ An expression is a line or a cross, `Mother x Father`, and then any number of st
 | `then self 2 times selecting TRAITS` | Self-pollinates, with the same options. |
 | `then select TRAITS` | Selects within the latest generation. It takes no season. |
 
+The count before `times` is from 1 to 100. For more generations, write more steps.
+
 TRAITS is a list such as `A, fixed B, het C, no D`: at least one copy of A, two of B, one of C and
 none of D.
 
@@ -102,6 +104,6 @@ These are only tested:
 - That a whole plan is refused as too large only when it passes a limit in NOTES.md.
 
 A plan with 2,000 wanted lines and 50 genes takes about a second and 300 MB. A sowing that could
-fall short may keep up to a billion plants, and then takes a few seconds at most to count. Nothing
-limits `times`, so many millions of generations run out of memory. Crossing two selected populations
-again and again can double a fraction's length each time, which is slow after about 25 generations.
+fall short may keep up to a billion plants, and then takes a few seconds at most to count. Crossing two
+selected populations again and again can double a fraction's length each time, which is slow after
+about 25 generations.

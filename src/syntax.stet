@@ -1,7 +1,7 @@
 // Parses a breeding program, whose language README.md describes. Names are resolved later.
 import ./conditions { Conditions, Confidence, Germination }
 import ./genetics { Requirement }
-import ./quantities { Count, Times }
+import ./quantities { Count, Times, max_times }
 import ./tokens { Mistake, Name, Reader }
 
 pub data Program {
@@ -177,7 +177,7 @@ fn parse_action(edit reader: Reader) -> Action {
 fn parse_repetition(edit reader: Reader) -> Repetition {
   var repetition = Repetition { generations: 1, traits: [] }
   if reader.is_at_number() {
-    repetition.generations = reader.count()
+    repetition.generations = reader.count(most: max_times)
     reader.demand_noun("time")
   }
 

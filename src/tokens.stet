@@ -97,14 +97,16 @@ pub fn Reader.name(edit self, what: Str) -> Name {
 
 pub fn Reader.is_at_number(self) -> Bool { @peek().get(0) is some('0'..='9' | '-' | '.') }
 
-pub fn Reader.count(edit self) -> Count {
+pub fn Reader.count(edit self, most: Count = max_count) -> Count {
+  claim if succeeds { result <= most }
+
   digits = @peek()
-  if digits.parse_digits(10) is some(number) and Count.of(number) is some(count) {
+  if digits.parse_digits(10) is some(number) and Count.of(number) is some(count) and count <= most {
     @demand(digits)
     return count
   }
 
-  fail @expected("a whole number from 1 to {max_count.with_commas()}")
+  fail @expected("a whole number from 1 to {most.with_commas()}")
 }
 
 pub fn Reader.percentage(edit self) -> Percentage {

@@ -23,7 +23,10 @@ test "$(grep -c '^Season' wide.plan)" = 7
 
 founders='genes G  line Farm  line Wild has G'
 
-echo "$founders  want 1 plant of Farm x Wild then backcross to Farm 2000 times selecting G" > deep.cross
+awk -v founders="$founders" 'BEGIN {
+  print founders "  want 1 plant of Farm x Wild"
+  for (step = 0; step < 20; step++) print "  then backcross to Farm 100 times selecting G"
+}' > deep.cross
 "$PROGRAM" deep.cross > deep.plan
 test "$(grep -c '^Season' deep.plan)" = 2002
 
