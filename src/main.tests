@@ -212,3 +212,42 @@ test "the limit of 100 is only on the times of one step" with scenarios {
     expect run_command("", input: input) == CommandResult { stdout: plan }
   })
 }
+
+test "text that's pasted from a document gives its plan" with scenarios {
+  input = """
+    genes\u{2003}A
+    line\u{3000}E
+    line W\u{a0}has A\u{a0}# pasted
+    germination 90\u{202f}%
+    want 2\u{2009}plants of E\u{a0}x\u{a0}W
+    """
+  plan = """
+    The whole plan succeeds with at least 95% confidence, over 3 sowings left to chance.
+    It assumes 90% germination, 20 seeds per crossed plant and 100 per selfed plant.
+
+    Line    Seeds  From   Genes of the plants kept
+    E           2  stock  none
+    W           2  stock  A fixed
+    want:1      4  E x W  A het
+
+    Season 1
+      Sow 2 seeds of E. Keep 1 plant.
+      Sow 2 seeds of W. Keep 1 plant.
+      Cross E (1 plant) x W (1 plant). Harvest 4 seeds of want:1.
+
+    Season 2
+      Sow 4 seeds of want:1. Keep 2 plants.
+      Done: 2 plants of want:1.
+
+    """
+  with_tool(() => {
+    expect run_command("", input: input) == CommandResult { stdout: plan }
+  })
+}
+
+test "a pasted dash is refused with its code" with scenarios {
+  with_tool(() => {
+    expect run_command("", input: "line E\nline\u{a0}CPI–71284\nwant 1 plant of E\n")
+      == refusal(1, "<stdin>:2:9: expected a statement, but found '–' (U+2013)")
+  })
+}
