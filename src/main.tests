@@ -1,5 +1,7 @@
 // These tests run the real main on a simulated machine.
+import random
 import server/scenarios { CommandResult, run_command, start_command }
+import ./breeder { Breeder }
 import ./helpers { hash_in_name }
 
 const example: [u8] = embed "../examples/rust.cross"
@@ -249,5 +251,42 @@ test "a pasted dash is refused with its code" with scenarios {
   with_tool(() => {
     expect run_command("", input: "line E\nline\u{a0}CPI–71284\nwant 1 plant of E\n")
       == refusal(1, "<stdin>:2:9: expected a statement, but found '–' (U+2013)")
+  })
+}
+
+// These are all of Unicode's space separators.
+const spaces = " \u{a0}\u{1680}\u{2000}\u{2001}\u{2002}\u{2003}\u{2004}\u{2005}\u{2006}\u{2007}"
+  + "\u{2008}\u{2009}\u{200a}\u{202f}\u{205f}\u{3000}"
+
+test "no mix of spaces changes a plan, a mistake or its place" (seed: u64) with scenarios {
+  program = Breeder(seed, is_careless: true).program()
+  var rng = random.new(seed)
+  kinds = spaces.char_list()
+  with_tool(() => {
+    for ending in ["", " line Wild #7 – ", " line Wild#7", " line CPI – 7", " want 1 plant of  "] {
+      plain = " {program}{ending}"
+      var pasted = ""
+      for c in plain.chars {
+        pasted.push_char(if c == ' ' { kinds[rng.below(kinds.size)] } else { c })
+      }
+
+      expect run_command("", input: pasted) == run_command("", input: plain)
+    }
+  })
+}
+
+test "an invisible character that isn't a space is refused with its code" with scenarios {
+  (character, code) = each(
+    ("\u{ad}", "00AD"),
+    ("\u{301}", "0301"),
+    ("\u{180e}", "180E"),
+    ("\u{200b}", "200B"),
+    ("\u{2060}", "2060"),
+    ("\u{feff}", "FEFF"),
+  )
+
+  with_tool(() => {
+    expect run_command("", input: "line W{character} has A")
+      == refusal(1, "<stdin>:1:7: expected a statement, but found '{character}' (U+{code})")
   })
 }

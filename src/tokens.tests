@@ -31,3 +31,21 @@ test "a percentage needs its sign" {
   expect reader.percentage() == Percentage.whole(95)
   expect reader.percentage() fails Mistake { at: 8, .. }
 }
+
+test "what was found has a code just if it's one character, outside ASCII, and not a letter" {
+  (text, found) = each(
+    ("×", "'×' (U+00D7)"),
+    ("²", "'²' (U+00B2)"),
+    ("——", "'—' (U+2014)"),
+    ("🌾", "'🌾' (U+1F33E)"),
+    ("\u{80}", "'\u{80}' (U+0080)"),
+    ("\u{7f}", "'\u{7f}'"),
+    ("?", "'?'"),
+    ("é", "'é'"),
+    ("麦", "'麦'"),
+    ("é-7", "'é-7'"),
+  )
+
+  var reader = Reader(text)
+  expect reader.expected("'='").message == "expected '=', but found {found}"
+}
