@@ -26,6 +26,8 @@
 6. The plan never has me sow seed that it didn't have me harvest, or use plants that it didn't have
    me keep.
 7. A `#` that touches the end of a name never silently drops part of my program.
+8. A program gives the same plan, or the same mistake at the same place, whichever kinds of space it's
+   written with.
 
 ## Other rules
 - A line is made once, in the first season that its parents allow, and its seed is stored without
@@ -46,5 +48,6 @@
 - A line, and so a comment, ends at any of Unicode's line breaks, including a CR by itself.
 - Only the first mistake is reported, and then no plan is printed. A word that a `#` cuts short is
   reported at the `#`, even if it's wrong in another way too, as in `line x#7`.
+- After `but found`, a single character that's outside ASCII and isn't a letter has its code, even `×`.
 - A step is repeated up to 100 times, other counts go up to 10^18, a sowing that could fall short
   keeps up to a billion plants, and brackets nest up to about 1,000 deep. Beyond those it's an error.

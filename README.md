@@ -42,8 +42,12 @@ Its plan ends with:
 | `yield 20 seeds per crossed plant` | The seed that one plant gives, as either parent of a cross. |
 | `yield 100 seeds per selfed plant` | The seed that one plant gives by itself. |
 
-The last four are optional, and show their defaults. Line breaks are only spacing. A name is a letter
-followed by letters, digits, `_`, `-` or `.`. It can't be a keyword such as `x` or `self`.
+The last four are optional, and show their defaults. A name is a letter followed by letters, digits,
+`_`, `-` or `.`. It can't be a keyword such as `x` or `self`.
+
+Line breaks, tabs and all of Unicode's space separators, such as a no-break space, are only spacing.
+A zero-width space, a combining accent or an en dash is refused, and the message gives its code, as
+in `but found '–' (U+2013)`.
 
 `#` starts a comment, which may hold anything. But straight after a name, a keyword or a number it's
 a mistake, so `Wild#7` is refused. `Wild #7` is `Wild` and then a comment, so write `Wild-7`.

@@ -3,6 +3,7 @@ import cli
 import io
 import scan
 import system
+import unicode
 import ./compiler
 
 // Compiles a barley breeding program into seasonal work lists. Reads standard input if there's no
@@ -19,7 +20,7 @@ fn main() -> u8 {
   input = io.reader_or_stdin(file?.path()).read_all() catch e { return complain(2, "{e}") }
   input_name: Text = if file is some(named) { named.text() } else { "<stdin>" }
   text = input.utf8() else return complain(2, "{input_name}: the text isn't UTF-8")
-  source = with_line_feeds(text.trim_prefix(byte_order_mark))
+  source = with_plain_spaces(with_line_feeds(text.trim_prefix(byte_order_mark)))
 
   plan = compiler.compile(source) catch mistake {
     position = scan.position(source, mistake.at)
@@ -35,6 +36,16 @@ fn with_line_feeds(text: Str) -> Text {
   var plain: Text = text
   for line_break in ["\r\n", "\r", "\u{b}", "\u{c}", "\u{85}", "\u{2028}", "\u{2029}"] {
     plain = plain.replace(line_break, "\n")
+  }
+
+  plain
+}
+
+// Turns every kind of space into an ASCII one. Columns count characters, so no place changes.
+fn with_plain_spaces(text: Str) -> Text {
+  var plain = ""
+  for c in text.chars {
+    plain.push_char(if unicode.category(c) == :space_separator { ' ' } else { c })
   }
 
   plain

@@ -75,9 +75,17 @@ pub fn Reader.demand_noun(edit self, singular: Str) {
 }
 
 pub fn Reader.expected(edit self, what: Str) -> Mistake {
-  token = @peek()
-  found = if token.is_empty() { "the end of the file" } else { "'{token}'" }
-  Mistake { at: @position(), message: "expected {what}, but found {found}" }
+  Mistake { at: @position(), message: "expected {what}, but found {describe(@peek())}" }
+}
+
+// A symbol outside ASCII may be invisible, or look like another, so it's given with its code.
+fn describe(token: Str) -> Text {
+  match token.char_list() {
+    [] => "the end of the file"
+    [symbol] if not token.is_ascii() and not unicode.is_letter(symbol) =>
+      "'{token}' (U+{Int(symbol).hex(4).upper_ascii()})"
+    else => "'{token}'"
+  }
 }
 
 pub fn Reader.name(edit self, what: Str) -> Name {
