@@ -1,19 +1,7 @@
 # Notes
 
 ## Open questions about the spec
-- **Is the confidence for the whole plan, or for each sowing?** It's taken to be for the whole plan,
-  since five sowings at 95% each all succeed only 77% of the time. `per sowing` gives the other.
-- **Is `A x B` the same line as `B x A`?** It's taken not to be, since the mother gives the cytoplasm.
-- **How are genes seen?** It's assumed that markers tell 0, 1 and 2 copies apart before flowering,
-  so a plant is selected and crossed in the same season.
-- **How much seed does a plant give?** The spec doesn't say. The defaults of 20 from crossing and 100
-  from selfing are guesses, which a breeder should check.
-- **How large may a plan be?** The spec gives no limit. A sowing that could fall short may keep up to
-  a billion plants, since counting more can take hours. A lower limit would refuse more of the plans
-  that nobody could grow.
-- **Should wanted plants come from different parents?** They needn't, unless a gene is selected. So
-  `want 100 plants of F1 then self 4 times` takes all 100 from one plant, and they're usually alike,
-  though the table says 15/32 fixed. A mapping population would need one seed from each of 100 plants.
+None.
 
 ## Rules that must always hold
 1. No cross is scheduled before both parents are available, and both are growing in that season.
@@ -30,6 +18,9 @@
    written with.
 
 ## Other rules
+- `A x B` isn't the same line as `B x A`, since the mother gives the cytoplasm.
+- Markers tell 0, 1 and 2 copies apart before flowering, so a plant is selected and crossed in the
+  same season.
 - A line is made once, in the first season that its parents allow, and its seed is stored without
   loss. Plants last one season, so a line is sown and selected again in each season that needs it.
 - A wanted line is grown in the first season that it can be. Lines that nothing wanted depends on
@@ -43,8 +34,7 @@
   the plants of a generation that was bred from, so `Wild` does where `Wild then select A` was crossed.
 - A shared line goes by its first name. One with no name is numbered after the statement that first
   made it, as in `Rust:2` or `want:1`.
-- In the table of lines, a fraction beside a gene is the chance for any one plant. The confidence
-  covers only the genes that are selected.
+- The confidence covers only the genes that are selected.
 - A line, and so a comment, ends at any of Unicode's line breaks, including a CR by itself.
 - Only the first mistake is reported, and then no plan is printed. A word that a `#` cuts short is
   reported at the `#`, even if it's wrong in another way too, as in `line x#7`.

@@ -70,6 +70,11 @@ If a parent's plants vary in a gene that you select later, one unlucky plant wou
 offspring. The plan then says `one seed from each`, and grows as many parents as it needs seeds.
 Selecting that parent to one genotype, as with `het A` or `fixed A`, makes the plan much smaller.
 
+The wanted plants may all come from one parent plant. A fraction in the table of lines is the chance
+for any one plant, and not the share to expect among the wanted plants. For example,
+`want 100 plants of Compass x Wild then self 4 times` takes all 100 from one plant. They're usually
+all alike, though the table says 15/32 fixed, so they wouldn't do as a mapping population.
+
 ## What's proved, and what's tested
 
 These are proved for every pedigree:
@@ -100,6 +105,8 @@ These are only tested:
   that isn't an ancestor, and printing. Random programs use the whole language, with up to four
   genes. Their refusals and their whole printed plans are compared with those of a separate model,
   which follows whole plants. It skips about one plan in six, for a sowing of over 3,000 seeds.
+- That a `#` in a name is refused, and that the kind of space makes no difference. Random programs are
+  tried with a `#` at every place, and with a mix of spaces.
 - Which plants each trait means, such as that `A` keeps both `het A` and `fixed A`. The proofs about
   fractions and selections take that as given.
 - That the last three proved rules together give the confidence. That takes seeds to qualify
