@@ -117,4 +117,5 @@ These are only tested:
 A plan with 2,000 wanted lines and 50 genes takes about a second and 300 MB. A sowing that could
 fall short may keep up to a billion plants, and then takes a few seconds at most to count. Crossing two
 selected populations again and again can double a fraction's length each time, which is slow after
-about 25 generations.
+about 25 generations. Steps can follow each other without limit, but selfing with three genes for
+10,000 generations takes about 500 MB, and twice as many take four times that.
