@@ -1,7 +1,9 @@
 # Notes
 
 ## Open questions about the spec
-None.
+- Is "selected later" judged for a whole doubled line, or for each batch? It's taken to be the line,
+  as it is for seed. So if only one batch's offspring are selected, varying donors give one plantlet
+  each in the line's other batches too. That can cost donors, but never confidence.
 
 ## Rules that must always hold
 1. No cross is scheduled before both parents are available, and both are growing in that season.
@@ -16,13 +18,22 @@ None.
 7. A `#` that touches the end of a name never silently drops part of my program.
 8. A program gives the same plan, or the same mistake at the same place, whichever kinds of space it's
    written with.
+9. Every plantlet is planted in the season that it arrives, and each batch is just what I ordered,
+   from donors that the plan had me keep in the season that they were cultured.
+10. No doubled plant is het.
+11. A program that was accepted before there were doubled haploids gives the same plan, even if it
+    uses `double`, `doubling` or `culture` as a name.
 
 ## Other rules
 - `A x B` isn't the same line as `B x A`, since the mother gives the cytoplasm.
 - Markers tell 0, 1 and 2 copies apart before flowering, so a plant is selected and crossed in the
   same season.
-- A line is made once, in the first season that its parents allow, and its seed is stored without
-  loss. Plants last one season, so a line is sown and selected again in each season that needs it.
+- A crossed or selfed line is made once, in the first season that its parents allow, and its seed is
+  stored without loss. Plants last one season, so a line is sown and selected again in each season
+  that needs it.
+- A doubled line has one batch for each season that needs it, with donors of its own. A batch counts
+  as a sowing, so one that can't fall short takes no part of the risk.
+- At the start of a statement, `doubling` and `culture` are names if `=` follows, and otherwise settings.
 - A wanted line is grown in the first season that it can be. Lines that nothing wanted depends on
   aren't grown, but their mistakes are still errors.
 - Each use of a line has plants of its own, including the wanted plants and each side of `A x A`.
@@ -41,3 +52,4 @@ None.
 - After `but found`, a single character that's outside ASCII and isn't a letter has its code, even `×`.
 - A step is repeated up to 100 times, other counts go up to 10^18, a sowing that could fall short
   keeps up to a billion plants, and brackets nest up to about 1,000 deep. Beyond those it's an error.
+  A line's plantlets, over all its batches, are one count. The seasons that a plan reaches have no limit.
