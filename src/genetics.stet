@@ -162,6 +162,16 @@ pub spec fn selfed_parts(parent: Ratio, child: Genotype) -> Int {
   sum_over_genotypes(p => parent.parts(p) * punnett(p, p, child))
 }
 
+pub spec fn doubled_parts(donor: Ratio, child: Genotype) -> Int {
+  sum_over_genotypes(d => donor.parts(d) * doubled_gametes(d, child))
+}
+
+// How many of a plant's two gametes give this child, when each is paired with a copy of itself.
+spec fn doubled_gametes(donor: Genotype, child: Genotype) -> Int {
+  (pollen_1, pollen_2) = alleles(donor)
+  cell(pollen_1, pollen_1, child) + cell(pollen_2, pollen_2, child)
+}
+
 pub spec fn Ratio.is_cross_of(self, mother: Ratio, father: Ratio) -> Bool {
   @is_in_proportion(
     crossed_parts(mother, father, :absent),
@@ -175,6 +185,14 @@ pub spec fn Ratio.is_selfing_of(self, parent: Ratio) -> Bool {
     selfed_parts(parent, :absent),
     selfed_parts(parent, :het),
     selfed_parts(parent, :fixed),
+  )
+}
+
+pub spec fn Ratio.is_doubling_of(self, donor: Ratio) -> Bool {
+  @is_in_proportion(
+    doubled_parts(donor, :absent),
+    doubled_parts(donor, :het),
+    doubled_parts(donor, :fixed),
   )
 }
 
@@ -238,6 +256,16 @@ pub fn Ratio.selfed(self) -> Ratio {
     @het.mul(nat(2)),
     @fixed.mul(nat(4)).add(@het),
   )
+}
+
+// The doubled haploids from the pollen of a random plant of this line.
+pub fn Ratio.doubled(self) -> Ratio {
+  claim result.is_doubling_of(self)
+  claim result.parts(:het) == 0
+  claim result.has_carriers() == @has_carriers()
+
+  (pollen_without, pollen_with) = @gametes()
+  Ratio.in_lowest_terms(pollen_without, nat(0), pollen_with)
 }
 
 pub spec fn Ratio.allowed_parts(self, requirement: Requirement, genotype: Genotype) -> Int {

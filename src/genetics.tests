@@ -25,6 +25,14 @@ test "a backcross to a parent without the gene can't fix it" {
   expect Ratio.only(:het).crossed_with(Ratio.only(:absent)).selected(:exactly(:fixed)) is none
 }
 
+test "doubling splits the het plants evenly, and leaves the others as they are" {
+  expect Genotype.all.map(genotype => Ratio.only(genotype).doubled().written())
+    == ["1:0:0", "1:0:1", "0:0:1"]
+  carriers = f2().selected(:carrier) else panic("an F2 has carriers")
+  expect carriers.doubled().written() == "1:0:2"
+  expect carriers.doubled().doubled().written() == "1:0:2"
+}
+
 test "a rare genotype is never rounded away" {
   var ratio = Ratio.only(:het)
   for _ in 0..100 { ratio = ratio.selfed() }
