@@ -7,12 +7,16 @@ pub type Scope = whole_plan | per_sowing
 // No number of seeds makes a selection certain.
 pub type Confidence = Percentage where not it.fraction.is_zero() and not it.fraction.is_one()
 
-pub type Germination = Percentage where not it.fraction.is_zero()
+// The chance that a seed or a plantlet becomes a plant that can be used.
+pub type Survival = Percentage where not it.fraction.is_zero()
 
 pub data Conditions {
   confidence: Confidence = Percentage.whole(95),
   scope: Scope = :whole_plan,
-  germination: Germination = Percentage.whole(100),
+  germination: Survival = Percentage.whole(100),
   seeds_per_crossed_plant: Count = 20,
   seeds_per_selfed_plant: Count = 100,
+  doubling: Survival = Percentage.whole(70),
+  plantlets_per_donor_plant: Count = 10,
+  seasons_in_culture: Count = 2,
 }

@@ -1,5 +1,5 @@
 // Parses a breeding program, whose language README.md describes. Names are resolved later.
-import ./conditions { Conditions, Confidence, Germination }
+import ./conditions { Conditions, Confidence, Survival }
 import ./genetics { Requirement }
 import ./quantities { Count, Times, max_times }
 import ./tokens { Mistake, Name, Reader }
@@ -74,20 +74,40 @@ fn parse_setting(edit reader: Reader, edit conditions: Conditions) -> Text? {
   }
 
   if reader.eat("germination") {
-    conditions.germination = Germination.of(reader.percentage())
+    conditions.germination = Survival.of(reader.percentage())
       else fail Mistake { at, message: "the germination has to be above 0%" }
     return "germination"
   }
 
+  if reader.eat_unless_defined("doubling") {
+    conditions.doubling = Survival.of(reader.percentage())
+      else fail Mistake { at, message: "the doubling has to be above 0%" }
+    return "doubling"
+  }
+
+  if reader.eat_unless_defined("culture") {
+    reader.demand("takes")
+    conditions.seasons_in_culture = reader.count()
+    reader.demand_noun("season")
+    return "culture time"
+  }
+
   if not reader.eat("yield") { return none }
-  seeds = reader.count()
-  reader.demand_noun("seed")
+  count = reader.count()
+  is_seed = reader.eat("seed") or reader.eat("seeds")
+  if not (is_seed or reader.eat("plantlet") or reader.eat("plantlets")) {
+    fail reader.expected("'seeds' or 'plantlets'")
+  }
+
   reader.demand("per")
   kind = reader.peek()
-  if reader.eat("crossed") {
-    conditions.seeds_per_crossed_plant = seeds
+  if not is_seed {
+    reader.demand("donor")
+    conditions.plantlets_per_donor_plant = count
+  } else if reader.eat("crossed") {
+    conditions.seeds_per_crossed_plant = count
   } else if reader.eat("selfed") {
-    conditions.seeds_per_selfed_plant = seeds
+    conditions.seeds_per_selfed_plant = count
   } else {
     fail reader.expected("'crossed' or 'selfed'")
   }

@@ -14,6 +14,9 @@ test "settings replace the defaults" {
     germination 85%
     yield 12 seeds per crossed plant
     yield 1 seed per selfed plant
+    doubling 60%
+    yield 4 plantlets per donor plant
+    culture takes 3 seasons
     """)
   expect program.conditions == Conditions {
     confidence: Percentage.whole(99),
@@ -21,6 +24,9 @@ test "settings replace the defaults" {
     germination: Percentage.whole(85),
     seeds_per_crossed_plant: 12,
     seeds_per_selfed_plant: 1,
+    doubling: Percentage.whole(60),
+    plantlets_per_donor_plant: 4,
+    seasons_in_culture: 3,
   }
 }
 
@@ -70,6 +76,38 @@ test "a setting has to be in range, and given only once" {
   expect mistake_in("yield 5 seeds per plant")
     == "18: expected 'crossed' or 'selfed', but found 'plant'"
   expect mistake_in("confidence 9% confidence 8%") == "14: the confidence is already set"
+}
+
+test "the settings for plantlets have the usual ranges, and their own words" {
+  count = "expected a whole number from 1 to 1,000,000,000,000,000,000"
+  expect mistake_in("yield 1 plantlet per donor plant  culture takes 1 season") == "no mistake"
+  expect mistake_in("doubling 0%") == "0: the doubling has to be above 0%"
+  expect mistake_in("doubling 101%") == "9: expected a percentage from 0% to 100%, but found '101'"
+  expect mistake_in("culture takes 0 seasons") == "14: {count}, but found '0'"
+  expect mistake_in("yield 0 plantlets per donor plant") == "6: {count}, but found '0'"
+  expect mistake_in("culture 2 seasons") == "8: expected 'takes', but found '2'"
+  expect mistake_in("yield 5 plants") == "8: expected 'seeds' or 'plantlets', but found 'plants'"
+  expect mistake_in("yield 5 plantlets per selfed plant")
+    == "22: expected 'donor', but found 'selfed'"
+  expect mistake_in("yield 5 seeds per donor plant")
+    == "18: expected 'crossed' or 'selfed', but found 'donor'"
+}
+
+test "each setting for plantlets is given only once" {
+  (setting, name) = each(
+    ("doubling 70%", "doubling"),
+    ("yield 10 plantlets per donor plant", "yield of a donor plant"),
+    ("culture takes 2 seasons", "culture time"),
+  )
+
+  expect mistake_in("{setting} {setting}") == "{setting.size + 1}: the {name} is already set"
+}
+
+test "the words for doubled haploids are still good names" {
+  word = each("double", "doubling", "culture", "takes", "donor", "plantlet", "plantlets", "seasons")
+  program = parse("genes {word}  L = A then self  {word} # a name\n = {word} then select {word}")
+  expect program.statements is [_, :definition(name, _)] and name.text == word
+  expect program.conditions == Conditions {}
 }
 
 type Reading = accepted(Program) | refused(Mistake)
