@@ -107,6 +107,7 @@ fn Design.apply(edit self, line: LineId, step: Step) -> LineId {
       @repeat(line, repetition, mother => :cross(mother, parent))
     }
     :selfing(repetition) => @repeat(line, repetition, parent => :selfed(parent))
+    :double(traits) => @select(@unselected(:doubled(line)), traits, "")
     :select(traits) => @select(line, traits, "")
   }
 }

@@ -79,3 +79,16 @@ test "a selection from an ancestor is one too, just if it keeps all the plants t
     """)
     .starts_with("a backcross has to be to an ancestor")
 }
+
+test "a doubled line is shared by the usual rule, and never with a selfed line" {
+  expect is_same_line("F1 then double selecting A", "Farm x Wild then double then select A")
+  expect not is_same_line("F1 then double selecting A", "F1 then double selecting fixed A")
+  expect not is_same_line("Wild then double", "Wild then self")
+}
+
+test "a doubled line has no het plants, and its donors are its ancestors" {
+  expect qualifying("F1 then double selecting fixed A, no B") == "1/4"
+  expect mistake_in("L = F1 then double selecting het A")
+    == "can't select het A: in these plants A is 1/2 absent, 1/2 fixed"
+  expect mistake_in("L = F1 then double then backcross to {each("F1", "Wild")}") == "no mistake"
+}

@@ -11,7 +11,7 @@ pub data Founder { name: Text, genotypes: List<Genotype>, first_season: Season }
 pub type Season = Int where it >= 1
 
 // In a cross the mother comes first. She gives the cytoplasm, so the order matters.
-pub type Origin = founder(Founder) | cross(LineId, LineId) | selfed(LineId)
+pub type Origin = founder(Founder) | cross(LineId, LineId) | selfed(LineId) | doubled(LineId)
 
 // All that makes a line what it is. Each parent's id stands for its own recipe, so two equal
 // recipes have the same ancestry and selections all the way back to the founders.
@@ -68,7 +68,7 @@ pub fn Origin.parents(self) -> List<LineId> {
   match self {
     :founder(_) => []
     :cross(mother, father) => [mother, father]
-    :selfed(parent) => [parent]
+    :selfed(parent) | :doubled(parent) => [parent]
   }
 }
 
@@ -77,7 +77,7 @@ pub spec fn Origin.sides_taken_by(self, id: Int) -> Int {
   match self {
     :founder(_) => 0
     :cross(mother, father) => Int(mother == id) + Int(father == id)
-    :selfed(parent) => Int(parent == id)
+    :selfed(parent) | :doubled(parent) => Int(parent == id)
   }
 }
 
@@ -85,7 +85,7 @@ pub fn Origin.has_parents_before(self, id: Int) -> Bool {
   match self {
     :founder(_) => true
     :cross(mother, father) => mother < id and father < id
-    :selfed(parent) => parent < id
+    :selfed(parent) | :doubled(parent) => parent < id
   }
 }
 
@@ -103,6 +103,8 @@ spec fn is_inherited(ratio: Ratio, gene: Int, origin: Origin, lines: [Line]) -> 
     }
     :selfed(parent) =>
       kept_ratio(lines, parent, gene) is some(parents) and ratio.is_selfing_of(parents)
+    :doubled(donor) =>
+      kept_ratio(lines, donor, gene) is some(donors) and ratio.is_doubling_of(donors)
   }
 }
 
@@ -130,6 +132,8 @@ pub spec fn Pedigree.can_give(self, origin: Origin, gene: Int, child: Genotype) 
     }
     :selfed(parent) => kept_ratio(@lines, parent, gene) is some(parents)
       and genetics.selfed_parts(parents, child) > 0
+    :doubled(donor) =>
+      kept_ratio(@lines, donor, gene) is some(donors) and genetics.doubled_parts(donors, child) > 0
   }
 }
 
@@ -211,6 +215,10 @@ proof fn seed_has_what_parents_give(
       parents = pedigree.lines[parent].generation.kept[gene]
       genetics.proportion_keeps_zeros(seed, each => genetics.selfed_parts(parents, each))
     }
+    :doubled(donor) => {
+      donors = pedigree.lines[donor].generation.kept[gene]
+      genetics.proportion_keeps_zeros(seed, each => genetics.doubled_parts(donors, each))
+    }
   }
 }
 
@@ -243,6 +251,7 @@ fn Pedigree.seed_ratios(self, origin: Origin) -> List<Ratio> {
       :founder(founder) => Ratio.only(founder.genotypes[gene])
       :cross(mother, father) => @ratio(mother, gene).crossed_with(@ratio(father, gene))
       :selfed(parent) => @ratio(parent, gene).selfed()
+      :doubled(donor) => @ratio(donor, gene).doubled()
     })
   }
 
@@ -254,6 +263,8 @@ pub fn Pedigree.ratio(self, id: LineId, gene: Size) -> read Ratio {
   @lines[id].generation.kept[gene]
 }
 
+pub fn Pedigree.is_doubled(self, id: LineId) -> Bool { @lines[id].recipe.origin is :doubled(_) }
+
 // The line is `ancestor` itself, or was bred from it over any number of generations.
 pub spec fn Pedigree.traces_to(self, id: Int, ancestor: Int) -> Bool {
   claim if result { ancestor <= id }
@@ -264,7 +275,7 @@ pub spec fn Pedigree.traces_to(self, id: Int, ancestor: Int) -> Bool {
   match line.recipe.origin {
     :founder(_) => false
     :cross(mother, father) => @traces_to(mother, ancestor) or @traces_to(father, ancestor)
-    :selfed(parent) => @traces_to(parent, ancestor)
+    :selfed(parent) | :doubled(parent) => @traces_to(parent, ancestor)
   }
 }
 

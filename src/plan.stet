@@ -19,11 +19,15 @@ pub data Plan {
   risk: Fraction,
 }
 
+// In a doubled line, each sowing is a batch, and its seeds are plantlets.
 pub data Work {
   sowings: Map<Season, Sowing> = Map(),
-  // The seed for all the sowings, which is harvested at once or is a founder's stock.
+  // The seeds of all the sowings.
   seeds: Int = 0,
+  // A crossed or selfed line's seed is all harvested at once, from these.
   parents: Map<LineId, Parent> = Map(),
+  // A doubled line has these instead, by the season in which their batch arrives.
+  donors: Map<Season, Parent> = Map(),
 }
 
 pub data Sowing { seeds: Count, keep: Count, uses: List<Use> }
@@ -31,7 +35,7 @@ pub data Sowing { seeds: Count, keep: Count, uses: List<Use> }
 // Each use has plants of its own.
 pub data Use { purpose: Purpose, plants: Count }
 
-// If `is_mixed`, each plant gives only one seed.
+// If `is_mixed`, each plant gives only one seed or plantlet.
 pub data Parent { plants: Count, is_mixed: Bool }
 
 // The line needs more seeds or plants than can be counted.
@@ -44,7 +48,8 @@ pub table Limit | most: Count {
 
 pub fn make(design: Design) -> Plan {
   claim if succeeds {
-    result.slots == schedule.arrange(design.pedigree, design.wants)
+    result.slots
+      == schedule.arrange(design.pedigree, design.wants, design.conditions.seasons_in_culture)
   }
 
   claim if succeeds { result.work.size == design.pedigree.lines.size }
@@ -99,9 +104,9 @@ pub fn make(design: Design) -> Plan {
     }
   }
 
-  slots = schedule.arrange(design.pedigree, design.wants)
   lines = design.pedigree.lines
   conditions = design.conditions
+  slots = schedule.arrange(design.pedigree, design.wants, conditions.seasons_in_culture)
 
   risky_sowings = count_risky_sowings(design, slots)
   risk = risk_per_sowing(conditions, risky_sowings)
@@ -137,9 +142,10 @@ pub fn make(design: Design) -> Plan {
     prove meet_risk(sowings, line, conditions, risk)
     seeds = total(id, sowings.values().map(sowing => sowing.seeds))
     parents = count_parents(design, id, seeds, selected_later[id])
+    donors = count_donors(design, id, sowings, selected_later[id])
     proof later_selections_decide_mixing(parents, id, selected_later[id], design.pedigree, slots)
     spec before = work
-    work[id] = Work { sowings, seeds, parents }
+    work[id] = Work { sowings, seeds, parents, donors }
     prove every done in id..lines.size {
       follows_slot(work[done].sowings, done, slots[done], work)
     } by {
@@ -153,12 +159,14 @@ pub fn make(design: Design) -> Plan {
   plan
 }
 
-// The chance that a seed comes up and qualifies.
+// The chance that a seed or a plantlet becomes a plant, and qualifies.
 fn chance_per_seed(line: Line, conditions: Conditions) -> Fraction {
   claim is_chance_per_seed(result, line, conditions)
   claim result.equals(1, 1) == is_certain(line, conditions)
 
-  line.generation.qualifying.times(conditions.germination.fraction)
+  is_doubled = line.recipe.origin is :doubled(_)
+  survival = if is_doubled { conditions.doubling } else { conditions.germination }
+  line.generation.qualifying.times(survival.fraction)
 }
 
 fn count_risky_sowings(design: Design, slots: [Slot]) -> Size {
@@ -187,7 +195,7 @@ fn risk_per_sowing(conditions: Conditions, risky_sowings: Size) -> Fraction {
 // Returns, for each line that's sown, the genes that are selected in it or in any descendant.
 fn genes_selected_from(pedigree: Pedigree, slots: [Slot]) -> List<Set<Size>> {
   proved require slots.size == pedigree.lines.size
-  proved require every id in 0..slots.size { schedule.has_parents_growing(slots, pedigree, id) }
+  proved require every id in 0..slots.size { schedule.has_parents_sown(slots, pedigree, id) }
   claim result.size == slots.size
   claim every id, genes in result { are_selected_from(genes, id, pedigree, slots) }
 
@@ -241,7 +249,7 @@ fn pass_back(edit selected: [Set<Size>], id: LineId, recipe: Recipe) {
       selected[mother].add_all(selected[id])
       selected[father].add_all(selected[id])
     }
-    :selfed(parent) => selected[parent].add_all(selected[id])
+    :selfed(parent) | :doubled(parent) => selected[parent].add_all(selected[id])
   }
 }
 
@@ -286,6 +294,10 @@ fn plants_for(id: LineId, purpose: Purpose, work: [Work]) -> Count {
       if offspring <= id { panic("a line comes after its parents") }
       work[offspring].parents[id].plants
     }
+    :donor_of(offspring, arrival) => {
+      if offspring <= id { panic("a line comes after its donors") }
+      work[offspring].donors[arrival].plants
+    }
   }
 }
 
@@ -302,41 +314,70 @@ fn total(id: LineId, counts: [Count]) -> Count {
   sum
 }
 
-// A sowing count is only right if its seeds qualify independently. Siblings don't if their parent
-// could have any of several genotypes, since one unlucky parent spoils them all. So where that
-// affects a later selection, each seed comes from a different plant, as in single-seed descent.
+// Returns no parents for a founder or a doubled line, which have no harvest.
 fn count_parents(
   design: Design,
   id: LineId,
   seeds: Count,
   selected_later: Set<Size>,
 ) -> Map<LineId, Parent> {
-  claim every parent in design.pedigree.lines[id].recipe.origin.parents() {
-    result.get(parent) is some(needed)
-      and needed.just_gives(seeds, design.pedigree.lines[id].recipe.origin, design.conditions)
-  }
+  claim design.pedigree.lines[id].recipe.origin is :doubled(_)
+    or every parent in design.pedigree.lines[id].recipe.origin.parents() {
+      result.get(parent) is some(needed)
+        and needed.just_gives(seeds, design.pedigree.lines[id].recipe.origin, design.conditions)
+    }
 
   claim every parent, needed in result {
-    needed.is_mixed == any gene: Size {
-      selected_later.has(gene) and varies_in(gene, parent, design.pedigree)
-    }
+    needed.is_mixed == varies_in_any(selected_later, parent, design.pedigree)
   }
 
   origin = design.pedigree.lines[id].recipe.origin
-  seeds_per_plant = if origin is :selfed(_) {
-    design.conditions.seeds_per_selfed_plant
-  } else {
-    design.conditions.seeds_per_crossed_plant
-  }
-
   var parents = Map<LineId, Parent>()
+  if origin is :doubled(_) { return parents }
   for parent in origin.parents() {
-    is_mixed = selected_later.any(gene => design.pedigree.ratio(parent, gene).is_mixed())
-    parents[parent] = Parent {
-      plants: if is_mixed { seeds } else { seeds.ceil_div(seeds_per_plant) },
-      is_mixed,
-    }
+    parents[parent] = count_plants(design, parent, origin, seeds, selected_later)
   }
 
   parents
+}
+
+// Returns no donors unless the line is doubled.
+fn count_donors(
+  design: Design,
+  id: LineId,
+  batches: Map<Season, Sowing>,
+  selected_later: Set<Size>,
+) -> Map<Season, Parent> {
+  origin = design.pedigree.lines[id].recipe.origin
+  var donors = Map<Season, Parent>()
+  :doubled(donor) = origin else return donors
+  for arrival, batch in batches {
+    donors[arrival] = count_plants(design, donor, origin, batch.seeds, selected_later)
+  }
+
+  donors
+}
+
+// A sowing count is only right if its seeds qualify independently. Siblings don't if their parent
+// could have any of several genotypes, since one unlucky parent spoils them all. So where that
+// affects a later selection, each seed comes from a different plant, as in single-seed descent.
+fn count_plants(
+  design: Design,
+  parent: LineId,
+  origin: Origin,
+  seeds: Count,
+  selected_later: Set<Size>,
+) -> Parent {
+  claim result.just_gives(seeds, origin, design.conditions)
+  claim result.is_mixed == varies_in_any(selected_later, parent, design.pedigree)
+
+  seeds_per_plant = match origin {
+    :founder(_) => panic("a founder has no parents")
+    :cross(_, _) => design.conditions.seeds_per_crossed_plant
+    :selfed(_) => design.conditions.seeds_per_selfed_plant
+    :doubled(_) => design.conditions.plantlets_per_donor_plant
+  }
+
+  is_mixed = selected_later.any(gene => design.pedigree.ratio(parent, gene).is_mixed())
+  Parent { plants: if is_mixed { seeds } else { seeds.ceil_div(seeds_per_plant) }, is_mixed }
 }

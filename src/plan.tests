@@ -78,3 +78,17 @@ test "a sowing that could fall short can't keep more than a billion plants, over
   expect counts(wants) == "Farm 1000000001>1000000001"
   expect counts("germination 90%  {wants}") fails TooMany { line: 0, limit: :plants }
 }
+
+test "doubling replaces germination for plantlets only" {
+  doubled = "DH = Farm then double  Seed = DH then self  want 1 plant of Seed"
+  expect counts("doubling 50%  {doubled}") == "Farm 1>1, DH 5>1, Seed 1>1"
+  expect counts("doubling 100%  germination 50%  {doubled}") == "Farm 6>1, DH 1>1, Seed 6>1"
+}
+
+test "each batch takes a part of the risk, and has its own donors" {
+  expect counts("""
+    doubling 50%  yield 4 plantlets per donor plant  line Late from season 9
+    DH = Farm then double  want 1 plant of DH  want 1 plant of DH x Late
+    """)
+    == "Farm 2>2, Farm 2>2, Late 1>1, DH 6>1, DH 6>1"
+}

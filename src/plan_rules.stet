@@ -65,6 +65,8 @@ spec fn Parent.seeds_each(self, origin: Origin, conditions: Conditions) -> Int {
   if @is_mixed { return 1 }
   if origin is :selfed(_) {
     conditions.seeds_per_selfed_plant
+  } else if origin is :doubled(_) {
+    conditions.plantlets_per_donor_plant
   } else {
     conditions.seeds_per_crossed_plant
   }
@@ -91,7 +93,9 @@ spec fn plants_asked(id: LineId, purpose: Purpose, work: [Work]) -> Count? {
   match purpose {
     :wanted(plants) => plants
     :parent_of(offspring) if id < offspring < work.size => work[offspring].parents.get(id)?.plants
-    :parent_of(_) => none
+    :donor_of(offspring, arrival) if id < offspring < work.size =>
+      work[offspring].donors.get(arrival)?.plants
+    :parent_of(_) | :donor_of(_, _) => none
   }
 }
 
@@ -150,7 +154,9 @@ proof fn equal_uses_add_up(uses: [Use], purposes: [Purpose], purpose: Purpose, p
 
 proof fn every_use_is_set_aside(plan: Plan, design: Design) {
   require plan.work.size == plan.slots.size, plan.slots.size == design.pedigree.lines.size
-  require schedule.grows_just_what_is_needed(plan.slots, design.pedigree, design.wants)
+  require schedule.grows_just_what_is_needed(
+    plan.slots, design.pedigree, design.wants, design.conditions.seasons_in_culture,
+  )
   require every want in design.wants { want.line < plan.slots.size }
   require every id, work in plan.work { follows_slot(work.sowings, id, plan.slots[id], plan.work) }
   claim plan.has_plants_for_each_use(design)

@@ -2,13 +2,13 @@
 import unicode
 import ./design { Design }
 import ./pedigree { LineId, Season }
-import ./plan { Plan, Sowing, Use }
+import ./plan { Parent, Plan, Sowing, Use }
 
 type Report { design: read Design, plan: read Plan, labels: Map<LineId, Text> }
 
 pub fn write(design: Design, plan: Plan) -> Text {
   report = Report { design, plan, labels: label_lines(design, plan) }
-  "{report.summary()}\n{report.line_table()}{report.work_lists()}"
+  "{report.summary()}{report.culture_summary()}\n{report.line_table()}{report.work_lists()}"
 }
 
 // Returns a label for each line that's sown, with parents before their offspring. A line goes by
@@ -53,6 +53,16 @@ fn Report.summary(self) -> Text {
     """
 }
 
+// This is empty if the plan has no batch.
+fn Report.culture_summary(self) -> Text {
+  if not @labels.any((id, _) => @design.pedigree.is_doubled(id)) { return "" }
+  conditions = @design.conditions
+  plantlets = counted(conditions.plantlets_per_donor_plant, "plantlet")
+  seasons = counted(conditions.seasons_in_culture, "season")
+  "It assumes {conditions.doubling.digits}% doubling, {plantlets} per donor plant "
+    + "and {seasons} in culture.\n"
+}
+
 fn Report.line_table(self) -> Text {
   var other_names = Map<LineId, Text>()
   for name, id in @design.names {
@@ -79,6 +89,7 @@ fn Report.source(self, id: LineId) -> Text {
     }
     :cross(mother, father) => "{@labels[mother]} x {@labels[father]}"
     :selfed(parent) => "{@labels[parent]} selfed"
+    :doubled(donor) => "{@labels[donor]} doubled"
   }
 }
 
@@ -103,8 +114,7 @@ fn Report.work_lists(self) -> Text {
   }
 
   for id, _ in @labels {
-    job = @pollination_job(id) else continue
-    jobs[@plan.slots[id].ready - 1].push(job)
+    for (season, job) in @breeding_jobs(id) { jobs[season].push(job) }
   }
 
   for want in @design.wants {
@@ -124,7 +134,13 @@ fn Report.work_lists(self) -> Text {
 
 fn Report.sowing_job(self, id: LineId, sowing: Sowing) -> Text {
   line = @design.pedigree.lines[id]
-  var job = "Sow {counted(sowing.seeds, "seed")} of {@labels[id]}."
+  (verb, noun) = if @design.pedigree.is_doubled(id) {
+    ("Plant", "plantlet")
+  } else {
+    ("Sow", "seed")
+  }
+
+  var job = "{verb} {counted(sowing.seeds, noun)} of {@labels[id]}."
   var traits = List<Text>()
   for gene, requirement in line.recipe.selection {
     if requirement.written_for(@design.genes[gene]) is some(written) { traits.push(written) }
@@ -149,24 +165,40 @@ fn Report.sowing_job(self, id: LineId, sowing: Sowing) -> Text {
 fn Report.use_text(self, use: Use) -> Text {
   match use.purpose {
     :wanted(_) => "{use.plants.with_commas()} wanted"
-    :parent_of(offspring) => "{use.plants.with_commas()} for {@labels[offspring]}"
+    :parent_of(offspring) | :donor_of(offspring, _) =>
+      "{use.plants.with_commas()} for {@labels[offspring]}"
   }
 }
 
-// Returns none for a founder.
-fn Report.pollination_job(self, id: LineId) -> Text? {
-  harvest = "Harvest {counted(@plan.work[id].seeds, "seed")} of {@labels[id]}."
+// Returns the jobs that make the line, each with its season.
+fn Report.breeding_jobs(self, id: LineId) -> List<(Season, Text)> {
+  work = @plan.work[id]
+  season = @plan.slots[id].ready - 1
+  harvest = "Harvest {counted(work.seeds, "seed")} of {@labels[id]}."
   match @design.pedigree.lines[id].recipe.origin {
-    :founder(_) => none
-    :cross(mother, father) =>
-      "Cross {@parent_text(mother, id)} x {@parent_text(father, id)}. {harvest}"
-    :selfed(parent) => "Self {@parent_text(parent, id)}. {harvest}"
+    :founder(_) => []
+    :cross(mother, father) => {
+      sides = [mother, father].map(parent => @parent_text(parent, work.parents[parent], "seed"))
+      [(season, "Cross {sides.join(" x ")}. {harvest}")]
+    }
+    :selfed(parent) => [
+      (season, "Self {@parent_text(parent, work.parents[parent], "seed")}. {harvest}"),
+    ]
+    :doubled(donor) => work.sowings.keys().map(arrival => @culture_job(donor, id, arrival))
   }
 }
 
-fn Report.parent_text(self, parent: LineId, offspring: LineId) -> Text {
-  needed = @plan.work[offspring].parents[parent]
-  note = if needed.is_mixed and needed.plants > 1 { ", one seed from each" } else { "" }
+fn Report.culture_job(self, donor: LineId, id: LineId, arrival: Season) -> (Season, Text) {
+  donors = @parent_text(donor, @plan.work[id].donors[arrival], "plantlet")
+  plantlets = counted(@plan.work[id].sowings[arrival].seeds, "plantlet")
+  (
+    arrival - @design.conditions.seasons_in_culture,
+    "Culture {donors}. Order {plantlets} of {@labels[id]} for season {arrival}.",
+  )
+}
+
+fn Report.parent_text(self, parent: LineId, needed: Parent, noun: Str) -> Text {
+  note: Text = if needed.is_mixed and needed.plants > 1 { ", one {noun} from each" } else { "" }
   "{@labels[parent]} ({counted(needed.plants, "plant")}{note})"
 }
 

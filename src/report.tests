@@ -71,3 +71,11 @@ test "a confidence per sowing isn't passed off as the whole plan's" {
   expect report_for("confidence 99.5% per sowing  want 1 plant of F1 x Farm then select A")
     .starts_with("Each sowing by itself succeeds with at least 99.5% confidence")
 }
+
+test "varying donors give one plantlet each, which isn't said of a single donor" {
+  expect report_for("DH = F1 then self then double selecting A  want 1 plant of DH").contains(
+    "Culture DH:1 (7 plants, one plantlet from each). Order 7 plantlets of DH for season 5.\n"
+  )
+  expect report_for("confidence 10%  want 1 plant of F1 then self then double selecting A")
+    .contains("Culture want:1 (1 plant). Order 1 plantlet of want:2 for season 5.\n")
+}

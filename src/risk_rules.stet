@@ -26,13 +26,18 @@ spec fn is_certain(line: Line, conditions: Conditions) -> Bool {
   good == all
 }
 
-// A seed comes up and qualifies in the first number of outcomes, out of the second.
+// A seed or a plantlet becomes a plant and qualifies in the first number of outcomes, out of the
+// second.
 spec fn outcomes_per_seed(line: Line, conditions: Conditions) -> (Int, Int) {
   qualifying = line.generation.qualifying
-  germination = conditions.germination.fraction
+  survival = match line.recipe.origin {
+    :founder(_) | :cross(_, _) | :selfed(_) => conditions.germination.fraction
+    :doubled(_) => conditions.doubling.fraction
+  }
+
   (
-    qualifying.numerator.value() * germination.numerator.value(),
-    qualifying.denominator.value() * germination.denominator.value(),
+    qualifying.numerator.value() * survival.numerator.value(),
+    qualifying.denominator.value() * survival.denominator.value(),
   )
 }
 

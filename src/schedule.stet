@@ -2,16 +2,19 @@
 //
 // A line is made once, as early as it can be, and its seed is stored. Barley is an annual, so a
 // line is sown again in each season that needs its plants.
+//
+// A doubled line's plantlets can't be stored. Each of its sowings is a batch of its own, whose
+// donors are grown `culture` seasons earlier.
 import ./design { Want }
 import ./pedigree { LineId, Origin, Pedigree, Season }
 import ./quantities { Count }
 
 // Why plants are grown. A line that's crossed with itself is a parent of its offspring twice.
-pub type Purpose = wanted(Count) | parent_of(LineId)
+pub type Purpose = wanted(Count) | parent_of(LineId) | donor_of(LineId, arrival: Season)
 
 pub data Slot {
-  // The first season in which there's seed to sow. Unless the line is a founder, it's made in the
-  // season before.
+  // The first season in which there can be seed or plantlets. A crossed or selfed line is made in
+  // the season before.
   ready: Season,
   // This is empty if no wanted line depends on this one.
   sowings: Map<Season, List<Purpose>> = Map(),
@@ -25,8 +28,8 @@ pub spec fn Slot.times_grown_for(self, purpose: Purpose, season: Int) -> Int {
   }
 }
 
-// A line is needed once for each statement that wants it, in its first season, and once for each
-// side that it takes in making a line that's sown.
+// A line is needed once for each statement that wants it, in its first season, once for each side
+// that it takes in making a line that's sown, and once for each batch that's doubled from it.
 pub spec fn times_needed(
   id: Int,
   purpose: Purpose,
@@ -34,14 +37,22 @@ pub spec fn times_needed(
   slots: [Slot],
   pedigree: Pedigree,
   wants: [Want],
+  culture: Int,
 ) -> Int {
   match purpose {
     :wanted(plants) if slots.get(id)?.ready == season => times_wanted(id, plants, wants)
     :parent_of(offspring)
       if slots.get(offspring) is some(slot)
         and slot.is_made_in(season)
-        and offspring < pedigree.lines.size =>
+        and offspring < pedigree.lines.size
+        and pedigree.lines[offspring].recipe.origin is not :doubled(_) =>
           pedigree.lines[offspring].recipe.origin.sides_taken_by(id)
+    :donor_of(offspring, arrival)
+      if slots.get(offspring) is some(slot)
+        and slot.sowings.has(arrival)
+        and season == arrival - culture
+        and offspring < pedigree.lines.size
+        and pedigree.lines[offspring].recipe.origin is :doubled(donor) => Int(donor == id)
     else => 0
   }
 }
@@ -54,20 +65,36 @@ spec fn Slot.is_made_in(self, season: Int) -> Bool {
   not @sowings.is_empty() and season == @ready - 1
 }
 
-spec fn earliest_season(origin: Origin, slots: [Slot]) -> Int? {
+spec fn earliest_season(origin: Origin, slots: [Slot], culture: Int) -> Int? {
   match origin {
     :founder(founder) => founder.first_season
     :cross(mother, father) => max((try slots.get(mother)).ready, (try slots.get(father)).ready) + 1
     :selfed(parent) => (try slots.get(parent)).ready + 1
+    :doubled(donor) => (try slots.get(donor)).ready + culture
   }
 }
 
 // If the line is ever sown, each of its parents is growing in the season in which it's made.
-pub spec fn has_parents_growing(slots: [Slot], pedigree: Pedigree, id: Int) -> Bool {
+// Each batch has its donors growing in the season in which they're cultured.
+spec fn has_parents_growing(slots: [Slot], pedigree: Pedigree, id: Int, culture: Int) -> Bool {
+  slot = slots.get(id) else return false
+  line = pedigree.lines.get(id) else return false
+  if line.recipe.origin is :doubled(donor) {
+    return donor < slots.size and every arrival, _ in slot.sowings {
+      slots[donor].times_grown_for(:donor_of(id, arrival), arrival - culture) > 0
+    }
+  }
+
+  slot.sowings.is_empty() or every parent in line.recipe.origin.parents() {
+    parent < slots.size and slots[parent].times_grown_for(:parent_of(id), slot.ready - 1) > 0
+  }
+}
+
+pub spec fn has_parents_sown(slots: [Slot], pedigree: Pedigree, id: Int) -> Bool {
   slot = slots.get(id) else return false
   line = pedigree.lines.get(id) else return false
   slot.sowings.is_empty() or every parent in line.recipe.origin.parents() {
-    parent < slots.size and slots[parent].times_grown_for(:parent_of(id), slot.ready - 1) > 0
+    parent < slots.size and not slots[parent].sowings.is_empty()
   }
 }
 
@@ -79,21 +106,26 @@ spec fn has_wants(slots: [Slot], wants: [Want]) -> Bool {
 }
 
 // No two uses share an entry, and nothing is grown that has no use.
-pub spec fn grows_just_what_is_needed(slots: [Slot], pedigree: Pedigree, wants: [Want]) -> Bool {
+pub spec fn grows_just_what_is_needed(
+  slots: [Slot],
+  pedigree: Pedigree,
+  wants: [Want],
+  culture: Int,
+) -> Bool {
   opaque
   every id, slot in slots {
     every purpose: Purpose, season: Int {
       slot.times_grown_for(purpose, season)
-        == times_needed(id, purpose, season, slots, pedigree, wants)
+        == times_needed(id, purpose, season, slots, pedigree, wants, culture)
     }
   }
 }
 
 // Returns a slot for each line of the pedigree.
-pub fn arrange(pedigree: Pedigree, wants: [Want]) -> List<Slot> {
+pub fn arrange(pedigree: Pedigree, wants: [Want], culture: Count) -> List<Slot> {
   claim result.size == pedigree.lines.size
   claim every id, slot in result {
-    slot.ready == earliest_season(pedigree.lines[id].recipe.origin, result)
+    slot.ready == earliest_season(pedigree.lines[id].recipe.origin, result, culture)
   }
 
   // Nothing is sown before there's seed of it.
@@ -101,9 +133,10 @@ pub fn arrange(pedigree: Pedigree, wants: [Want]) -> List<Slot> {
     every season, _ in slot.sowings { season >= slot.ready }
   }
 
-  claim every id in 0..result.size { has_parents_growing(result, pedigree, id) }
+  claim every id in 0..result.size { has_parents_growing(result, pedigree, id, culture) }
+  claim every id in 0..result.size { has_parents_sown(result, pedigree, id) }
   claim has_wants(result, wants)
-  claim grows_just_what_is_needed(result, pedigree, wants)
+  claim grows_just_what_is_needed(result, pedigree, wants, culture)
 
   var slots = List<Slot>()
   for line in pedigree.lines {
@@ -113,6 +146,7 @@ pub fn arrange(pedigree: Pedigree, wants: [Want]) -> List<Slot> {
       :founder(founder) => founder.first_season
       :cross(mother, father) => max(slots[mother].ready, slots[father].ready) + 1
       :selfed(parent) => slots[parent].ready + 1
+      :doubled(donor) => slots[donor].ready + culture
     }
 
     slots.push(Slot { ready })
@@ -137,10 +171,10 @@ pub fn arrange(pedigree: Pedigree, wants: [Want]) -> List<Slot> {
     invariant every other, slot in slots {
       every purpose: Purpose, time: Season {
         slot.times_grown_for(purpose, time)
-          == if purpose is :parent_of(offspring) and offspring < id {
+          == if purpose is :parent_of(offspring) | :donor_of(offspring, _) and offspring < id {
             0
           } else {
-            times_needed(other, purpose, time, slots, pedigree, wants)
+            times_needed(other, purpose, time, slots, pedigree, wants, culture)
           }
       }
     }
@@ -154,6 +188,12 @@ pub fn arrange(pedigree: Pedigree, wants: [Want]) -> List<Slot> {
         slots[father].grow_for(:parent_of(id), season)
       }
       :selfed(parent) => slots[parent].grow_for(:parent_of(id), season)
+      :doubled(donor) => {
+        arrivals = slots[id].sowings.keys()
+        for arrival in arrivals {
+          slots[donor].grow_for(:donor_of(id, arrival), arrival - culture)
+        }
+      }
     }
   }
 

@@ -21,6 +21,10 @@ spec fn varies_in(gene: Int, id: Int, family: Pedigree) -> Bool {
   pedigree.kept_ratio(family.lines, id, gene) is some(kept) and kept.genotype_count() > 1
 }
 
+spec fn varies_in_any(genes: Set<Size>, id: Int, family: Pedigree) -> Bool {
+  any gene: Size { genes.has(gene) and varies_in(gene, id, family) }
+}
+
 // The gene is selected in the line itself, or in any line that's bred from it.
 spec fn is_selected_from(gene: Int, id: Int, pedigree: Pedigree, slots: [Slot]) -> Bool {
   opaque
@@ -89,7 +93,8 @@ proof fn ancestry_reaches_the_parents(later: Int, id: LineId, parent: LineId, pe
       ancestry_reaches_the_parents(mother, id, parent, pedigree)
       ancestry_reaches_the_parents(father, id, parent, pedigree)
     }
-    :selfed(earlier) => ancestry_reaches_the_parents(earlier, id, parent, pedigree)
+    :selfed(earlier) | :doubled(earlier) =>
+      ancestry_reaches_the_parents(earlier, id, parent, pedigree)
   }
 }
 
@@ -105,7 +110,7 @@ proof fn selections_reach_every_ancestor(
     selected.size == slots.size,
     0 <= later < slots.size,
     0 <= ancestor < slots.size
-  require every id in 0..slots.size { schedule.has_parents_growing(slots, pedigree, id) }
+  require every id in 0..slots.size { schedule.has_parents_sown(slots, pedigree, id) }
   require every id in 0..slots.size {
     slots[id].sowings.is_empty() or is_passed_back(selected, id, pedigree.lines[id].recipe)
   }
@@ -118,7 +123,7 @@ proof fn selections_reach_every_ancestor(
 
   decreases later
 
-  prove schedule.has_parents_growing(slots, pedigree, later)
+  prove schedule.has_parents_sown(slots, pedigree, later)
 
   match pedigree.lines[later].recipe.origin {
     :founder(_) => {}
@@ -126,7 +131,7 @@ proof fn selections_reach_every_ancestor(
       selections_reach_every_ancestor(selected, gene, mother, ancestor, pedigree, slots)
       selections_reach_every_ancestor(selected, gene, father, ancestor, pedigree, slots)
     }
-    :selfed(parent) =>
+    :selfed(parent) | :doubled(parent) =>
       selections_reach_every_ancestor(selected, gene, parent, ancestor, pedigree, slots)
   }
 }
@@ -140,7 +145,7 @@ proof fn later_selections_decide_mixing(
 ) {
   require are_selected_from(genes, id, pedigree, slots)
   require every parent, needed in parents {
-    needed.is_mixed == any gene: Size { genes.has(gene) and varies_in(gene, parent, pedigree) }
+    needed.is_mixed == varies_in_any(genes, parent, pedigree)
   }
 
   claim marks_mixed_parents(parents, id, pedigree, slots)

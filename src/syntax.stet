@@ -31,6 +31,7 @@ pub type Action =
   | cross(Operand)
   | backcross(Operand, Repetition)
   | selfing(Repetition)
+  | double(List<Trait>)
   | select(List<Trait>)
 
 // The traits are selected in every one of the generations.
@@ -187,10 +188,12 @@ fn parse_action(edit reader: Reader) -> Action {
     :backcross(parent, parse_repetition(edit reader))
   } else if reader.eat("self") {
     :selfing(parse_repetition(edit reader))
+  } else if reader.eat("double") {
+    :double(parse_selecting(edit reader))
   } else if reader.eat("select") {
     :select(parse_traits(edit reader))
   } else {
-    fail reader.expected("'cross', 'backcross', 'self' or 'select'")
+    fail reader.expected("'cross', 'backcross', 'self', 'double' or 'select'")
   }
 }
 
@@ -201,8 +204,12 @@ fn parse_repetition(edit reader: Reader) -> Repetition {
     reader.demand_noun("time")
   }
 
-  if reader.eat("selecting") { repetition.traits = parse_traits(edit reader) }
+  repetition.traits = parse_selecting(edit reader)
   repetition
+}
+
+fn parse_selecting(edit reader: Reader) -> List<Trait> {
+  if reader.eat("selecting") { parse_traits(edit reader) } else { [] }
 }
 
 fn parse_traits(edit reader: Reader) -> List<Trait> {

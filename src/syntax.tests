@@ -60,7 +60,8 @@ test "a mistake says where it is and what was expected" {
   expect mistake_in("L = (A x B") == "10: expected ')', but found the end of the file"
   expect mistake_in("lines A") == "0: 'lines' isn't a keyword, and no '=' follows it"
   expect mistake_in("L = A then sow")
-    == "11: expected 'cross', 'backcross', 'self' or 'select', but found 'sow'"
+    == "11: expected 'cross', 'backcross', 'self', 'double' or 'select', but found 'sow'"
+  expect mistake_in("L = A then double 2 times") == "18: expected a statement, but found '2'"
   expect mistake_in("L = A then self x B")
     == "16: after a step, write 'then cross with' or use brackets"
   expect mistake_in("L = " + "(".repeat(5000))
