@@ -50,6 +50,9 @@ fn any_settings(edit rng: random.Rng) -> Settings {
     ]),
     seeds_per_cross: one_of(edit rng, [1, 5, 12, 20]),
     seeds_per_selfing: one_of(edit rng, [1, 7, 30, 100]),
+    doubling: one_of(edit rng, [percent(50), percent(70), with_places, percent(100)]),
+    plantlets_per_donor: one_of(edit rng, [1, 3, 10, 40]),
+    culture: one_of(edit rng, [1, 2, 2, 3]),
   }
 }
 
@@ -73,6 +76,16 @@ pub fn Breeder.program(self) -> Text {
 
   if settings.seeds_per_selfing != 100 {
     lines.push("yield {settings.seeds_per_selfing} seeds per selfed plant")
+  }
+
+  if settings.doubling != percent(70) { lines.insert(2, "doubling {settings.doubling.digits}%") }
+  if settings.plantlets_per_donor != 10 {
+    plantlets = settings.plantlets_per_donor.with_noun("plantlet", "plantlets")
+    lines.insert(0, "yield {plantlets} per donor plant")
+  }
+
+  if settings.culture != 2 {
+    lines.push("culture takes {settings.culture.with_noun("season", "seasons")}")
   }
 
   lines.join("\n")
@@ -127,6 +140,20 @@ fn Breeder.want(edit self) {
   }
 }
 
+// Left to chance, few programs double a line twice, or need it in several seasons. This adds a
+// statement that does.
+pub fn Breeder.want_many_batches(edit self) {
+  @model.statement = "want"
+  var expression = @operand(0)
+  for _ in 0..=@rng.below(2) { @double(edit expression) }
+  doubled = expression.line
+  @cross(edit expression, "then cross with", 0)
+  expression.text.add(" then backcross to {@spell(doubled)}")
+  @repeat(edit expression, doubled)
+  @model.wants.push(Want { line: expression.line, plants: 1 })
+  @statements.push("want 1 plant of {expression.text}")
+}
+
 data Expression { text: Text, line: Int }
 
 // Brackets nest up to `depth` deep.
@@ -137,13 +164,14 @@ fn Breeder.expression(edit self, depth: Int) -> Expression {
   }
 
   for _ in 0..@rng.below(depth + 2) {
-    match @rng.below(6) {
+    match @rng.below(7) {
       0 => @cross(edit expression, "then cross with", depth)
       1 | 2 => @backcross(edit expression)
       3 => {
         expression.text.add("\n  then self")
         @repeat(edit expression, none)
       }
+      4 => @double(edit expression)
       else => {
         asks = @choose_traits(expression.line)
         expression.text.add(@clause(" then select", asks))
@@ -181,6 +209,7 @@ fn Breeder.spell(edit self, id: Int) -> Text {
   line = @model.lines[id]
   origin: Text = match line.parents {
     [mother, father] => "{@spell(mother)} x {@spell(father)}"
+    [donor] if line.is_doubled() => "{@spell(donor)} then double"
     [parent] => "{@spell(parent)} then self"
     else => line.ancestry
   }
@@ -192,6 +221,13 @@ fn Breeder.cross(edit self, edit expression: Expression, words: Str, depth: Int)
   father = @operand(depth)
   expression.text.add(" {words} {father.text}")
   expression.line = @model.cross(expression.line, father.line)
+}
+
+fn Breeder.double(edit self, edit expression: Expression) {
+  plantlets = @model.double(expression.line)
+  asks = @choose_traits(plantlets)
+  expression.text.add(" then double{@clause(" selecting", asks)}")
+  expression.line = @select(plantlets, asks, "")
 }
 
 fn Breeder.slips(edit self) -> Bool { @is_careless and @rng.below(3) == 0 }

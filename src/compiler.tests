@@ -65,12 +65,20 @@ test "the random programs use the whole language, and most are small enough for 
   for words in [
     " x (", " × ", "((", "cross with", "backcross to (", "3 times selecting", "self 2 times",
     "then select", "fixed D", "from season", "per sowing", "germination", "crossed plant",
-    "selfed plant",
+    "selfed plant", "double selecting", "double)", "doubling", "donor plant", "culture takes",
   ] {
     expect programs.contains(words)
   }
 
-  for words in ["one seed from each", "stock of", " = ", "wanted, 1 wanted", "No sowing"] {
+  for words in [
+    "one seed from each",
+    "stock of",
+    " = ",
+    "wanted, 1 wanted",
+    "No sowing",
+    "one plantlet from each",
+    "1 season in culture",
+  ] {
     expect plans.any(plan => plan.contains(words))
   }
 
@@ -86,6 +94,36 @@ test "a glasshouse that follows the plan gets the wanted plants" (seed: u64, luc
   if expected_plan(breeder.model) is none { return }  // It's too large to grow.
   expect follow(compile(breeder.program()), breeder.model, luck)
     == breeder.model.wants.sum(want => want.plants)
+}
+
+fn breeder_of_many_batches(seed: u64) -> Breeder {
+  var breeder = Breeder(seed)
+  breeder.want_many_batches()
+  breeder
+}
+
+test "a plan with many batches is the model's, and a glasshouse can follow it" (
+  seed: u64,
+  luck: u64,
+) {
+  var breeder = breeder_of_many_batches(seed)
+  expected = expected_plan(breeder.model) else return
+  expect compile(breeder.program()) == expected
+
+  breeder.model.settings.confidence = nearly_certain
+  if expected_plan(breeder.model) is none { return }
+  expect follow(compile(breeder.program()), breeder.model, luck)
+    == breeder.model.wants.sum(want => want.plants)
+}
+
+test "most plans with many batches are small enough for the model" {
+  var plans = List<Text>()
+  for seed in 0..50 {
+    plans.push(expected_plan(breeder_of_many_batches(u64(seed)).model) else continue)
+  }
+
+  expect plans.size >= 35
+  expect plans.all(plan => plan.count("  Plant ") >= 2)
 }
 
 const three_founders =
@@ -114,6 +152,10 @@ test "over many tries, a plan succeeds about as often as it promises, and no les
     "L2 x L2 then select A, B then self selecting het A",
     "L2 then self 3 times then select fixed A, fixed B",
     "(L2 x L0 x L0) x (L2 x L0) then select fixed A",
+    "L2 then self then double selecting A, no B",
+    "L2 then double then cross with L0 then self selecting fixed A",
+    "L2 then double then double selecting A, B",
+    "L0 x (L2 then double) then backcross to (L2 then double) 2 times selecting fixed A",
   )
 
   plan = compile("{three_founders}  confidence 80%  want 2 plants of {expression}")

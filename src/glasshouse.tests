@@ -1,7 +1,7 @@
 // A simulated glasshouse, which follows a plan's printed work lists with random gametes. It knows
 // only the model's genes, founders and settings, and panics if it's told to do what it can't.
 import random
-import ./model { Model, Plant }
+import ./model { Model, Percent, Plant }
 
 type Glasshouse {
   model: read Model,
@@ -14,6 +14,8 @@ type Glasshouse {
   growing: Map<Text, List<Plant>> = Map(),
   // Seed that can't be sown until a later season.
   ripening: Map<Text, List<Plant>> = Map(),
+  // The batches that the lab has, by their line and the season in which they arrive.
+  in_culture: Map<(Text, Int), List<Plant>> = Map(),
   delivered: Int = 0,
 }
 
@@ -27,6 +29,10 @@ pub fn follow(plan: Str, model: Model, seed: u64) -> Int? {
       ["Sow", count, _, "of", label, ..] => {
         if not house.sow(label, number_in(count), words[5..]) { return none }
       }
+      ["Plant", count, _, "of", label, ..] => {
+        if not house.plant(label, number_in(count), words[5..]) { return none }
+      }
+      ["Culture", ..] => house.culture(words)
       ["Cross", ..] | ["Self", ..] => house.pollinate(words)
       ["Done", count, _, "of", label] =>
         house.delivered += house.use_plants(label, number_in(count)).size
@@ -43,6 +49,7 @@ pub fn follow(plan: Str, model: Model, seed: u64) -> Int? {
     }
   }
 
+  if not house.in_culture.is_empty() { panic("every batch is planted") }
   house.delivered
 }
 
@@ -61,15 +68,35 @@ fn Glasshouse.start_season(edit self, season: Int) {
 }
 
 fn Glasshouse.sow(edit self, label: Str, count: Int, instructions: [Text]) -> Bool {
-  germination = @model.settings.germination
+  @grow(label, @take_seed(label, count), @model.settings.germination, instructions)
+}
+
+fn Glasshouse.plant(edit self, label: Text, count: Int, instructions: [Text]) -> Bool {
+  batch = @in_culture.swap_remove((label, @season)) else panic("{label} arrives in this season")
+  if batch.size != count { panic("the batch of {label} is just what was ordered") }
+  @grow(label, batch, @model.settings.doubling, instructions)
+}
+
+fn Glasshouse.grow(
+  edit self,
+  label: Str,
+  sown: [Plant],
+  survival: Percent,
+  instructions: [Text],
+) -> Bool {
   var plants = List<Plant>()
-  for plant in @take_seed(label, count) {
-    if @rng.below(germination.whole) < germination.parts and @qualifies(plant, instructions) {
+  for plant in sown {
+    if @rng.below(survival.whole) < survival.parts and @qualifies(plant, instructions) {
       plants.push(plant)
     }
   }
 
-  keep = if instructions.find("Keep") is some(at) { number_in(instructions[at + 1]) } else { count }
+  keep = if instructions.find("Keep") is some(at) {
+    number_in(instructions[at + 1])
+  } else {
+    sown.size
+  }
+
   if plants.size < keep { return false }
   plants.truncate(keep)
   @growing[label] = plants
@@ -131,4 +158,25 @@ fn Glasshouse.pollinate(edit self, words: [Text]) {
   }
 
   @ripening[label] = harvest
+}
+
+fn Glasshouse.culture(edit self, words: [Text]) {
+  [.., "Order", count, _, "of", label, "for", "season", promised] =
+    words else panic("the job ends with an order")
+  donors = @use_plants(words[1], number_in(words[2]))
+  plantlets = number_in(count)
+  arrival = @season + @model.settings.culture
+  if number_in(promised) != arrival { panic("the lab takes as long as culture does") }
+  if plantlets > @model.settings.plantlets_per_donor * donors.size {
+    panic("the donors give enough plantlets")
+  }
+
+  if @in_culture.has((label, arrival)) { panic("{label} has one batch in a season") }
+  var batch = List<Plant>()
+  for index in 0..plantlets {
+    pollen = donors[index % donors.size].gamete(@rng.below(@model.gamete_kinds()))
+    batch.push(Plant { egg: pollen, pollen })
+  }
+
+  @in_culture[(label, arrival)] = batch
 }

@@ -24,7 +24,7 @@ pub data Founder { plant: Plant, season: Int }
 
 pub data Line {
   ancestry: Text,
-  // A founder has none, and its ancestry is its name. A selfed line has one.
+  // A founder has none, and its ancestry is its name. A selfed or doubled line has one.
   parents: List<Int>,
   // What's asked of each gene.
   asks: List<Ask>,
@@ -37,6 +37,8 @@ pub data Line {
 pub fn Line.history(self) -> Text { "({@ancestry} keeping {@asks})" }
 
 pub fn Line.descends_from(self, other: Line) -> Bool { @ancestry.contains(other.history()) }
+
+pub fn Line.is_doubled(self) -> Bool { @ancestry.starts_with("double (") }
 
 pub fn total(weights: Map<Plant, Nat>, is_counted: fn(Plant) -> Bool) -> Nat {
   var sum = Nat.zero()
@@ -80,6 +82,9 @@ pub data Settings {
   germination: Percent = percent(100),
   seeds_per_cross: Int = 20,
   seeds_per_selfing: Int = 100,
+  doubling: Percent = percent(70),
+  plantlets_per_donor: Int = 10,
+  culture: Int = 2,
 }
 
 pub data Want { line: Int, plants: Int }
@@ -160,6 +165,16 @@ pub fn Model.self_pollinate(edit self, parent: Int) -> Int {
   }
 
   @unselected("self {@lines[parent].history()}", [parent], seed, @lines[parent].ready + 1)
+}
+
+pub fn Model.double(edit self, donor: Int) -> Int {
+  var plantlets = Map<Plant, Nat>()
+  for pollen, weight in @gametes(@lines[donor].kept) {
+    plantlets[Plant { egg: pollen, pollen }] = weight
+  }
+
+  ready = @lines[donor].ready + @settings.culture
+  @unselected("double {@lines[donor].history()}", [donor], plantlets, ready)
 }
 
 // Returns none if no plant of the line qualifies.

@@ -1,9 +1,9 @@
 // The plan that README.md and NOTES.md describe for a model, worked out slowly and printed in full.
 import big { Nat }
-import ./model { Line, Model, divide, share, total }
+import ./model { Line, Model, Percent, divide, share, total }
 
 // The model sows one seed at a time in exact numbers, so it gives up on a larger sowing than this.
-const max_seeds = 3000
+const max_seeds = 5000
 
 data Use { plants: Int, offspring: Int? }
 
@@ -36,25 +36,35 @@ pub fn expected_plan(model: Model) -> Text? {
     }
   }
 
-  "{plan.summary()}\n{plan.line_table()}{plan.work_lists()}"
+  "{plan.summary()}{plan.third_line()}\n{plan.line_table()}{plan.work_lists()}"
 }
 
 fn Plan.seasons_sown(self, id: Int) -> Set<Int> {
   var seasons = Set<Int>()
   if @model.wants.any(want => want.line == id) { seasons.add(@model.lines[id].ready) }
   for offspring in @grown {
-    if @model.lines[offspring].parents.has(id) { seasons.add(@model.lines[offspring].ready - 1) }
+    if @model.lines[offspring].parents.has(id) { seasons.extend(@seasons_made(offspring)) }
   }
 
   seasons
 }
 
+// Seed is made once, and plantlets just in time for each season that needs them.
+fn Plan.seasons_made(self, id: Int) -> List<Int> {
+  if not @model.lines[id].is_doubled() { return [@model.lines[id].ready - 1] }
+  @seasons_sown(id).map(season => season - @model.settings.culture)
+}
+
+fn Plan.survival(self, line: Line) -> Percent {
+  if line.is_doubled() { @model.settings.doubling } else { @model.settings.germination }
+}
+
 fn Plan.risky_sowings(self) -> Int {
-  germination = @model.settings.germination
   @grown
-    .filter(
-      id => germination.parts < germination.whole or @model.lines[id].kept != @model.lines[id].seed
-    )
+    .filter(id => {
+      line = @model.lines[id]
+      @survival(line).parts < @survival(line).whole or line.kept != line.seed
+    })
     .sum(id => @seasons_sown(id).size)
 }
 
@@ -63,10 +73,10 @@ fn Plan.uses(self, id: Int, season: Int) -> List<Use> {
     .filter(want => want.line == id and season == @model.lines[id].ready)
     .map(want => Use { plants: want.plants, offspring: none })
   for offspring in @grown.reversed() {
-    if @model.lines[offspring].ready != season + 1 { continue }
+    if not @seasons_made(offspring).has(season) { continue }
     for parent in @model.lines[offspring].parents {
       if parent == id {
-        uses.push(Use { plants: @parent_plants(id, offspring), offspring })
+        uses.push(Use { plants: @parent_plants(id, offspring, season), offspring })
       }
     }
   }
@@ -78,12 +88,23 @@ fn Plan.harvest(self, id: Int) -> Int {
   @sowings.sum(sowing => if sowing.line == id { sowing.seeds } else { 0 })
 }
 
-fn Plan.parent_plants(self, parent: Int, offspring: Int) -> Int {
-  if @gives_one_seed_each(parent, offspring) { return @harvest(offspring) }
-  is_selfed = @model.lines[offspring].parents.size == 1
-  settings = @model.settings
-  @harvest(offspring)
-    .ceil_div(if is_selfed { settings.seeds_per_selfing } else { settings.seeds_per_cross })
+// The plantlets that are ordered in this season.
+fn Plan.order(self, id: Int, season: Int) -> Int {
+  arrival = season + @model.settings.culture
+  @sowings.sum(batch => if batch.line == id and batch.season == arrival { batch.seeds } else { 0 })
+}
+
+fn Plan.parent_plants(self, parent: Int, offspring: Int, season: Int) -> Int {
+  line = @model.lines[offspring]
+  (needed, per_plant) = if line.is_doubled() {
+    (@order(offspring, season), @model.settings.plantlets_per_donor)
+  } else if line.parents.size == 1 {
+    (@harvest(offspring), @model.settings.seeds_per_selfing)
+  } else {
+    (@harvest(offspring), @model.settings.seeds_per_cross)
+  }
+
+  if @gives_one_seed_each(parent, offspring) { needed } else { needed.ceil_div(per_plant) }
 }
 
 fn Plan.gives_one_seed_each(self, parent: Int, offspring: Int) -> Bool {
@@ -126,8 +147,8 @@ fn Plan.fewest_seeds(self, line: Line, keep: Int, shares: Int) -> Int? {
 
 // A seed comes up and qualifies in the first number of ways, out of the second.
 fn Plan.chance(self, line: Line) -> (Nat, Nat) {
-  good = total(line.kept, _ => true).mul(nat(@model.settings.germination.parts))
-  all = total(line.seed, _ => true).mul(nat(@model.settings.germination.whole))
+  good = total(line.kept, _ => true).mul(nat(@survival(line).parts))
+  all = total(line.seed, _ => true).mul(nat(@survival(line).whole))
   common = good.gcd(all)
   (divide(good, common), divide(all, common))
 }
@@ -149,6 +170,14 @@ fn Plan.summary(self) -> Text {
   "{promise}.\nIt assumes {settings.germination.digits}% germination, "
     + "{counted(settings.seeds_per_cross, "seed")} per crossed plant "
     + "and {settings.seeds_per_selfing} per selfed plant.\n"
+}
+
+fn Plan.third_line(self) -> Text {
+  if not @sowings.any(sowing => @model.lines[sowing.line].is_doubled()) { return "" }
+  settings = @model.settings
+  "It assumes {settings.doubling.digits}% doubling, "
+    + "{counted(settings.plantlets_per_donor, "plantlet")} per donor plant "
+    + "and {counted(settings.culture, "season")} in culture.\n"
 }
 
 fn Plan.names(self, id: Int) -> List<Text> {
@@ -196,6 +225,7 @@ fn Plan.source(self, id: Int) -> Text {
   line = @model.lines[id]
   match line.parents {
     [mother, father] => "{@label(mother)} x {@label(father)}"
+    [donor] if line.is_doubled() => "{@label(donor)} doubled"
     [parent] => "{@label(parent)} selfed"
     _ if @label(id) == line.ancestry => "stock"
     else => "stock of {line.ancestry}"
@@ -222,9 +252,8 @@ fn Plan.work_lists(self) -> Text {
     }
 
     for id in @grown {
-      line = @model.lines[id]
-      if line.ready == season + 1 and not line.parents.is_empty() {
-        text.add("  {@pollination_job(id)}\n")
+      if @seasons_made(id).has(season) and not @model.lines[id].parents.is_empty() {
+        text.add("  {@breeding_job(id, season)}\n")
       }
     }
 
@@ -240,7 +269,12 @@ fn Plan.work_lists(self) -> Text {
 
 fn Plan.sowing_job(self, sowing: Sowing) -> Text {
   line = @model.lines[sowing.line]
-  var job = "Sow {counted(sowing.seeds, "seed")} of {@label(sowing.line)}."
+  var job = if line.is_doubled() {
+    "Plant {counted(sowing.seeds, "plantlet")} of {@label(sowing.line)}."
+  } else {
+    "Sow {counted(sowing.seeds, "seed")} of {@label(sowing.line)}."
+  }
+
   traits = @model.traits(line.asks)
   if not traits.is_empty() {
     qualifying: Text = if line.kept == line.seed {
@@ -262,12 +296,19 @@ fn Plan.sowing_job(self, sowing: Sowing) -> Text {
   if sowing.seeds > sowing.keep() { "{job}{keep}." } else { job }
 }
 
-fn Plan.pollination_job(self, id: Int) -> Text {
+fn Plan.breeding_job(self, id: Int, season: Int) -> Text {
+  is_doubled = @model.lines[id].is_doubled()
+  one_each = if is_doubled { ", one plantlet from each" } else { ", one seed from each" }
   sides = @model.lines[id].parents.map(parent => {
-    plants = @parent_plants(parent, id)
-    note = if plants > 1 and @gives_one_seed_each(parent, id) { ", one seed from each" } else { "" }
+    plants = @parent_plants(parent, id, season)
+    note = if plants > 1 and @gives_one_seed_each(parent, id) { one_each } else { "" }
     "{@label(parent)} ({counted(plants, "plant")}{note})"
   })
+
+  if is_doubled {
+    order = "Order {counted(@order(id, season), "plantlet")} of {@label(id)}"
+    return "Culture {sides[0]}. {order} for season {season + @model.settings.culture}."
+  }
 
   verb = if sides.size == 1 { "Self" } else { "Cross" }
   "{verb} {sides.join(" x ")}. Harvest {counted(@harvest(id), "seed")} of {@label(id)}."
