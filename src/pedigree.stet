@@ -8,7 +8,8 @@ pub type LineId = Size
 // A line that the breeder already has, or will have by `first_season`.
 pub data Founder { name: Text, genotypes: List<Genotype>, first_season: Season }
 
-pub type Season = Int where it >= 1
+// Each doubling can take 10^18 seasons, so ten of them would overflow an Int.
+pub type Season = i128 where it >= 1
 
 // In a cross the mother comes first. She gives the cytoplasm, so the order matters.
 pub type Origin = founder(Founder) | cross(LineId, LineId) | selfed(LineId) | doubled(LineId)

@@ -79,3 +79,10 @@ test "varying donors give one plantlet each, which isn't said of a single donor"
   expect report_for("confidence 10%  want 1 plant of F1 then self then double selecting A")
     .contains("Culture want:1 (1 plant). Order 1 plantlet of want:2 for season 5.\n")
 }
+
+test "seasons are exact, however many of the longest cultures follow each other" {
+  statements = "culture takes 1000000000000000000 seasons  DH = Farm{" then double".repeat(20)}"
+  expect report_for("{statements}  want 1 plant of DH")
+    .contains("of DH for season 20000000000000000001.\n\nSeason 20000000000000000001\n  Plant ")
+  expect report_for("{statements}  want 1 plant of F1") == report_for("want 1 plant of F1")
+}
