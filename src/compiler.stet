@@ -13,7 +13,13 @@ pub fn compile(source: Str) -> Text fails Mistake {
 
   counted = plan.make(expanded) catch TooMany { line, limit } {
     statement = expanded.first_made_by[line]
-    most = "{limit.most.with_commas()} {limit.name}"
+    noun = if limit == :seeds and expanded.pedigree.is_doubled(line) {
+      "plantlets"
+    } else {
+      limit.name
+    }
+
+    most = "{limit.most.with_commas()} {noun}"
     fail Mistake {
       at: statement.at,
       message: "a generation of {statement.text} needs more than {most}",

@@ -176,3 +176,17 @@ test "a plan that would have trillions of plants counted is refused at once" {
     want 3 plants of Stack
     """) fails Mistake { message: "a generation of Stack needs more than 1,000,000,000 plants", .. }
 }
+
+test "a doubled line that's too large is refused, in one batch or over several" {
+  wants = each(
+    "doubling 0.0000000000000000001%  want 1 plant of DH",
+    "doubling 100%  want 1000000000000000000 plants of DH  want 1 plant of DH x Late",
+  )
+
+  expect compile(
+    "line Farm  line Late from season 9  DH = Farm then double  {wants}"
+  ) fails Mistake {
+    message: "a generation of DH needs more than 1,000,000,000,000,000,000 plantlets",
+    ..,
+  }
+}
