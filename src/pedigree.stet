@@ -169,6 +169,14 @@ pub proof fn no_line_is_made_twice(pedigree: Pedigree, first: LineId, second: Li
   claim pedigree.lines[first].recipe != pedigree.lines[second].recipe
 }
 
+pub proof fn no_doubled_plant_is_het(pedigree: Pedigree, id: LineId, gene: Size) {
+  require id < pedigree.lines.size, gene < pedigree.gene_count
+  require pedigree.lines[id].recipe.origin is :doubled(_)
+  claim pedigree.lines[id].generation.kept[gene].parts(:het) == 0
+
+  keeps_all_that_qualifies(pedigree, id, gene, :het)
+}
+
 // A line keeps just the genotypes that its parents can give and its selection allows.
 pub proof fn keeps_all_that_qualifies(
   pedigree: Pedigree,

@@ -101,6 +101,7 @@ pub fn make(design: Design) -> Plan {
   claim if succeeds {
     every id, line_work in result.work {
       marks_mixed_parents(line_work.parents, id, design.pedigree, result.slots)
+        and marks_mixed_donors(line_work.donors, id, design.pedigree, result.slots)
     }
   }
 
@@ -134,6 +135,7 @@ pub fn make(design: Design) -> Plan {
 
     invariant every other, line_work in work {
       marks_mixed_parents(line_work.parents, other, design.pedigree, slots)
+        and marks_mixed_donors(line_work.donors, other, design.pedigree, slots)
     }
 
     if slots[id].sowings.is_empty() { continue }
@@ -143,7 +145,14 @@ pub fn make(design: Design) -> Plan {
     seeds = total(id, sowings.values().map(sowing => sowing.seeds))
     parents = count_parents(design, id, seeds, selected_later[id])
     donors = count_donors(design, id, sowings, selected_later[id])
-    proof later_selections_decide_mixing(parents, id, selected_later[id], design.pedigree, slots)
+    proof later_selections_decide_mixing(
+      parents,
+      donors,
+      id,
+      selected_later[id],
+      design.pedigree,
+      slots,
+    )
     spec before = work
     work[id] = Work { sowings, seeds, parents, donors }
     prove every done in id..lines.size {
@@ -348,6 +357,15 @@ fn count_donors(
   batches: Map<Season, Sowing>,
   selected_later: Set<Size>,
 ) -> Map<Season, Parent> {
+  claim if design.pedigree.is_doubled(id) {
+    give_each_batch(result, batches, design.pedigree.lines[id].recipe.origin, design.conditions)
+  }
+
+  claim every _, needed in result {
+    design.pedigree.lines[id].recipe.origin is :doubled(donor)
+      and needed.is_mixed == varies_in_any(selected_later, donor, design.pedigree)
+  }
+
   origin = design.pedigree.lines[id].recipe.origin
   var donors = Map<Season, Parent>()
   :doubled(donor) = origin else return donors

@@ -25,7 +25,7 @@ spec fn Plan.has_plants_for_each_use(self, design: Design) -> Bool {
   @work.size == design.pedigree.lines.size
     and @slots.size == @work.size
     and (every id, line in design.pedigree.lines {
-      @work[id].sowings.is_empty() or @has_parents_for(id, line.recipe.origin)
+      @work[id].sowings.is_empty() or @has_parents_for(id, line.recipe.origin, design.conditions)
     })
     and every want in design.wants {
       plants = want.plants * schedule.times_wanted(want.line, want.plants, design.wants)
@@ -35,7 +35,11 @@ spec fn Plan.has_plants_for_each_use(self, design: Design) -> Bool {
 }
 
 // Each side of the cross has its own plants set aside, in the season in which the line is made.
-spec fn Plan.has_parents_for(self, id: LineId, origin: Origin) -> Bool {
+spec fn Plan.has_parents_for(self, id: LineId, origin: Origin, conditions: Conditions) -> Bool {
+  if origin is :doubled(donor) {
+    return @has_donors_for(id, donor, conditions.seasons_in_culture)
+  }
+
   id < @work.size and id < @slots.size and every parent in origin.parents() {
     parent < @work.size
       and @work[id].parents.get(parent) is some(needed)
@@ -47,10 +51,34 @@ spec fn Plan.has_parents_for(self, id: LineId, origin: Origin) -> Bool {
   }
 }
 
-// Each parent has just enough plants to give all of the line's seed.
+// Each batch has its own donors set aside, `culture` seasons before it's planted.
+spec fn Plan.has_donors_for(self, id: LineId, donor: LineId, culture: Int) -> Bool {
+  id < @work.size and donor < @work.size and every arrival, _ in @work[id].sowings {
+    @work[id].donors.get(arrival) is some(needed)
+      and @work[donor].sets_aside(needed.plants, :donor_of(id, arrival), arrival - culture)
+  }
+}
+
+// Each parent has just enough plants to give all of the line's seed, or one batch's plantlets.
 spec fn Work.can_be_harvested(self, origin: Origin, conditions: Conditions) -> Bool {
+  if origin is :doubled(_) {
+    return give_each_batch(@donors, @sowings, origin, conditions)
+  }
+
   every parent in origin.parents() {
     @parents.get(parent) is some(needed) and needed.just_gives(@seeds, origin, conditions)
+  }
+}
+
+spec fn give_each_batch(
+  donors: Map<Season, Parent>,
+  batches: Map<Season, Sowing>,
+  origin: Origin,
+  conditions: Conditions,
+) -> Bool {
+  opaque
+  every arrival, batch in batches {
+    donors.get(arrival) is some(needed) and needed.just_gives(batch.seeds, origin, conditions)
   }
 }
 
@@ -166,13 +194,22 @@ proof fn every_use_is_set_aside(plan: Plan, design: Design) {
   }
 
   prove every id, line in design.pedigree.lines {
-    if not plan.work[id].sowings.is_empty() { plan.has_parents_for(id, line.recipe.origin) }
+    if not plan.work[id].sowings.is_empty() {
+      plan.has_parents_for(id, line.recipe.origin, design.conditions)
+    }
   } by {
     prove not plan.slots[id].sowings.is_empty()
-    prove every parent in line.recipe.origin.parents() {
-      parent < id
-        and plan.slots[parent].times_grown_for(:parent_of(id), plan.slots[id].ready - 1)
-          == line.recipe.origin.sides_taken_by(parent)
+    if line.recipe.origin is :doubled(donor) {
+      culture = design.conditions.seasons_in_culture
+      prove every arrival, _ in plan.work[id].sowings {
+        plan.slots[donor].times_grown_for(:donor_of(id, arrival), arrival - culture) == 1
+      }
+    } else {
+      prove every parent in line.recipe.origin.parents() {
+        parent < id
+          and plan.slots[parent].times_grown_for(:parent_of(id), plan.slots[id].ready - 1)
+            == line.recipe.origin.sides_taken_by(parent)
+      }
     }
   }
 

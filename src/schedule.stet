@@ -114,7 +114,7 @@ pub spec fn grows_just_what_is_needed(
 ) -> Bool {
   opaque
   every id, slot in slots {
-    every purpose: Purpose, season: Int {
+    every purpose: Purpose, season: i128 {
       slot.times_grown_for(purpose, season)
         == times_needed(id, purpose, season, slots, pedigree, wants, culture)
     }
@@ -188,12 +188,7 @@ pub fn arrange(pedigree: Pedigree, wants: [Want], culture: Count) -> List<Slot> 
         slots[father].grow_for(:parent_of(id), season)
       }
       :selfed(parent) => slots[parent].grow_for(:parent_of(id), season)
-      :doubled(donor) => {
-        arrivals = slots[id].sowings.keys()
-        for arrival in arrivals {
-          slots[donor].grow_for(:donor_of(id, arrival), arrival - culture)
-        }
-      }
+      :doubled(donor) => slots[donor].grow_donors(id, copy slots[id], culture)
     }
   }
 
@@ -206,10 +201,44 @@ fn Slot.grow_for(edit self, purpose: Purpose, season: Season) {
     @sowings.has(time) == (time == season or (old @sowings).has(time))
   }
 
-  claim every other: Purpose, time: Int {
+  claim every other: Purpose, time: i128 {
     @times_grown_for(other, time)
       == (old self).times_grown_for(other, time) + Int(other == purpose and time == season)
   }
 
   @sowings.get_or_insert(season, []).push(purpose)
+}
+
+fn Slot.grow_donors(edit self, offspring: LineId, batches: Slot, culture: Count) {
+  claim @ready == old @ready
+  claim @sowings.is_empty() == ((old @sowings).is_empty() and batches.sowings.is_empty())
+  claim every time: Season {
+    @sowings.has(time) == (batches.sowings.has(time + culture) or (old @sowings).has(time))
+  }
+
+  claim every other: Purpose, time: i128 {
+    is_added = other is :donor_of(line, arrival)
+      and line == offspring
+      and batches.sowings.has(arrival)
+      and time == arrival - culture
+    @times_grown_for(other, time) == (old self).times_grown_for(other, time) + Int(is_added)
+  }
+
+  for arrival, _ in batches.sowings {
+    invariant every time: Season {
+      is_done = batches.sowings.has(time + culture) and not _rest.has(time + culture)
+      @sowings.has(time) == (is_done or (old @sowings).has(time))
+    }
+
+    invariant every other: Purpose, time: i128 {
+      is_done = other is :donor_of(line, done)
+        and line == offspring
+        and batches.sowings.has(done)
+        and not _rest.has(done)
+        and time == done - culture
+      @times_grown_for(other, time) == (old self).times_grown_for(other, time) + Int(is_done)
+    }
+
+    @grow_for(:donor_of(offspring, arrival), arrival - culture)
+  }
 }

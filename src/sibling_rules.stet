@@ -16,6 +16,23 @@ spec fn marks_mixed_parents(
   }
 }
 
+// The same goes for the donors of each of the line's batches.
+spec fn marks_mixed_donors(
+  donors: Map<Season, Parent>,
+  id: Int,
+  pedigree: Pedigree,
+  slots: [Slot],
+) -> Bool {
+  opaque
+  every _, needed in donors {
+    pedigree.lines.get(id) is some(line)
+      and line.recipe.origin is :doubled(donor)
+      and needed.is_mixed == any gene: Size {
+        is_selected_from(gene, id, pedigree, slots) and varies_in(gene, donor, pedigree)
+      }
+  }
+}
+
 spec fn varies_in(gene: Int, id: Int, family: Pedigree) -> Bool {
   opaque
   pedigree.kept_ratio(family.lines, id, gene) is some(kept) and kept.genotype_count() > 1
@@ -138,15 +155,22 @@ proof fn selections_reach_every_ancestor(
 
 proof fn later_selections_decide_mixing(
   parents: Map<LineId, Parent>,
+  donors: Map<Season, Parent>,
   id: LineId,
   genes: Set<Size>,
   pedigree: Pedigree,
   slots: [Slot],
 ) {
-  require are_selected_from(genes, id, pedigree, slots)
+  require id < pedigree.lines.size, are_selected_from(genes, id, pedigree, slots)
   require every parent, needed in parents {
     needed.is_mixed == varies_in_any(genes, parent, pedigree)
   }
 
+  require every _, needed in donors {
+    pedigree.lines[id].recipe.origin is :doubled(donor)
+      and needed.is_mixed == varies_in_any(genes, donor, pedigree)
+  }
+
   claim marks_mixed_parents(parents, id, pedigree, slots)
+  claim marks_mixed_donors(donors, id, pedigree, slots)
 }
