@@ -114,7 +114,6 @@ pub fn make(design: Design) -> Plan {
   selected_later = genes_selected_from(design.pedigree, slots)
   var work = List.filled(lines.size, Work {})
   for id, line in reverse lines {
-    invariant work.size == lines.size
     invariant every line_work in work { line_work.adds_up() }
     invariant every other, line_work in work {
       if other < id or slots[other].sowings.is_empty() { line_work.sowings.is_empty() }

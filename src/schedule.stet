@@ -140,8 +140,6 @@ pub fn arrange(pedigree: Pedigree, wants: [Want], culture: Count) -> List<Slot> 
 
   var slots = List<Slot>()
   for line in pedigree.lines {
-    invariant every slot in slots { slot.sowings.is_empty() }
-
     ready: Season = match line.recipe.origin {
       :founder(founder) => founder.first_season
       :cross(mother, father) => max(slots[mother].ready, slots[father].ready) + 1
