@@ -42,3 +42,19 @@ test "$(grep -c '^Season' nested.plan)" = 991
 echo "$founders  want 1000000000 plants of Farm x Wild then self selecting fixed G" > many.cross
 "$PROGRAM" many.cross > many.plan
 grep -q 'Sow 4,000,180,187 seeds' many.plan
+
+# A recurrent parent that was doubled 20 times takes 20 batches for each of its 2,001 crosses.
+awk -v founders="$founders" 'BEGIN {
+  print founders "  Pure = Farm"
+  for (step = 0; step < 20; step++) print "  then double"
+  print "want 1 plant of Pure x Wild"
+  for (step = 0; step < 20; step++) print "  then backcross to Pure 100 times selecting G"
+}' > batches.cross
+"$PROGRAM" batches.cross > batches.plan
+test "$(grep -c '^  Plant ' batches.plan)" = 40020
+
+# Every batch is planted just as it was ordered.
+awk '$1 == "Culture" { print $(NF - 6), $(NF - 3) ".", $NF }' batches.plan | sort > ordered
+awk '$1 == "Season" { season = $2 } $1 == "Plant" { print $2, $5, season "." }' batches.plan |
+  sort > planted
+cmp ordered planted
