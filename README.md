@@ -41,9 +41,13 @@ Its plan ends with:
 | `germination 100%` | The chance that a seed grows into a plant. |
 | `yield 20 seeds per crossed plant` | The seed that one plant gives, as either parent of a cross. |
 | `yield 100 seeds per selfed plant` | The seed that one plant gives by itself. |
+| `doubling 70%` | The chance that a plantlet becomes a fertile plant. For plantlets, it replaces germination. |
+| `yield 10 plantlets per donor plant` | The plantlets that one plant's pollen gives. |
+| `culture takes 2 seasons` | How long after their donors are grown the plantlets arrive. |
 
-The last four are optional, and show their defaults. A name is a letter followed by letters, digits,
-`_`, `-` or `.`. It can't be a keyword such as `x` or `self`.
+The last seven are optional, and show their defaults. A name is a letter followed by letters, digits,
+`_`, `-` or `.`. It can't be a keyword such as `x` or `self`, though `double`, `doubling` and
+`culture` are good names.
 
 Line breaks, tabs and all of Unicode's space separators, such as a no-break space, are only spacing.
 A zero-width space, a combining accent or an en dash is refused, and the message gives its code, as
@@ -59,6 +63,7 @@ An expression is a line or a cross, `Mother x Father`, and then any number of st
 | `then cross with Line` | Crosses with any line, which gives the pollen. |
 | `then backcross to Line 3 times selecting TRAITS` | Crosses back to an ancestor, and selects in every generation. `times` and `selecting` are optional. |
 | `then self 2 times selecting TRAITS` | Self-pollinates, with the same options. |
+| `then double selecting TRAITS` | Makes doubled haploids, with the latest generation's kept plants as donors. `selecting` is optional. |
 | `then select TRAITS` | Selects within the latest generation. It takes no season. |
 
 The count before `times` is from 1 to 100. For more generations, write more steps.
@@ -75,26 +80,52 @@ for any one plant, and not the share to expect among the wanted plants. For exam
 `want 100 plants of Compass x Wild then self 4 times` takes all 100 from one plant. They're usually
 all alike, though the table says 15/32 fixed, so they wouldn't do as a mapping population.
 
+## Doubled haploids
+
+A lab cultures pollen from donor plants, and sends back plantlets that each have one gamete's genes
+doubled. Where a donor is het, half its plantlets are fixed and half lack the gene. None is het.
+With `DH = F1 then double selecting A`, a plan has jobs such as:
+
+    Season 2
+      Sow 4 seeds of F1.
+      Culture F1 (4 plants). Order 35 plantlets of DH for season 4.
+
+    Season 4
+      Plant 35 plantlets of DH. Select A (1/2 qualify). Keep 8 plants.
+
+The fraction leaves out the doubling, but the count allows for it. In the table of lines, a doubled
+line's `Seeds` are all its plantlets. Donors that vary in a gene that you select later give
+`one plantlet from each`.
+
+Plantlets can't be stored, so each season that needs a doubled line gets a batch of its own, from
+donors that are grown just in time. Each batch counts as a sowing. **Batches are different plants:**
+they pass the same selection, but differ in the rest of their genes. To keep what one batch gave you,
+write `then self`, which gives seed to store.
+
 ## What's proved, and what's tested
 
 These are proved for every pedigree:
 - **Seasons.** A line is made only in a season in which its parents are sown. Nothing is sown before
   its seed has been harvested or has arrived.
+- **Batches.** Each batch has donors of its own, kept just as many seasons before it's planted as
+  culture takes. They're the fewest that can give its plantlets.
 - **Fractions.** The fraction that qualifies is exactly what Punnett squares give for independent
-  genes, from the parent plants that were kept.
+  genes, from the parent plants that were kept. In a doubled line it's what their gametes give, and
+  no plant is het.
 - **Selections.** Selecting in a generation is refused exactly when none of its plants has the
   traits, or a gene is undeclared or listed twice. Otherwise it keeps just the plants that have them.
-- **Sharing.** Two lines are shared exactly when they have the same parents and the same selection.
+- **Sharing.** Two lines are shared exactly when they have the same parents, are made from them in the
+  same way and have the same selection.
 - **Plants.** Each use has plants of its own, even each side of `A x A` and each of two equal `want`
   statements. A sowing keeps just the plants for its uses.
 - **Harvests.** Each harvest equals its line's sowings, and comes from the fewest parent plants that
   can give it.
-- **Sowing counts.** Each is the fewest seeds whose exact binomial chance of falling short is within
-  its risk, given that line's fraction and the germination.
+- **Sowing counts.** Each is the fewest seeds or plantlets whose exact binomial chance of falling
+  short is within its risk, given that line's fraction and the germination or the doubling.
 - **Risks.** The sowings that could fall short are all counted, and their risks add up to just what
   the confidence leaves. With `per sowing`, each has all of that.
-- **One seed from each.** A parent is held to that exactly when it varies in a gene that's selected
-  in its offspring, or in any grown line that's bred from them.
+- **One seed from each.** A parent or a donor is held to one seed or plantlet exactly when it varies
+  in a gene that's selected in its offspring's line, or in any grown line that's bred from that.
 
 The proofs begin after the expressions are read, and end before the plan is printed. They cover the
 runs that finish, and don't rule out a crash. That a fraction was reduced without loss is checked on
@@ -104,7 +135,8 @@ These are only tested:
 - Reading the expressions, turning their steps into generations, refusing a backcross to a line
   that isn't an ancestor, and printing. Random programs use the whole language, with up to four
   genes. Their refusals and their whole printed plans are compared with those of a separate model,
-  which follows whole plants. It skips about one plan in six, for a sowing of over 3,000 seeds.
+  which follows whole plants. It skips about one plan in six, for a sowing of over 5,000 seeds.
+- That each printed `Order` matches its `Plant` job, in its count and its season.
 - That a `#` in a name is refused, and that the kind of space makes no difference. Random programs are
   tried with a `#` at every place, and with a mix of spaces.
 - Which plants each trait means, such as that `A` keeps both `het A` and `fixed A`. The proofs about
@@ -114,8 +146,9 @@ These are only tested:
   are grown with random gametes in a simulated glasshouse.
 - That a whole plan is refused as too large only when it passes a limit in NOTES.md.
 
-A plan with 2,000 wanted lines and 50 genes takes about a second and 300 MB. A sowing that could
-fall short may keep up to a billion plants, and then takes a few seconds at most to count. Crossing two
-selected populations again and again can double a fraction's length each time, which is slow after
-about 25 generations. Steps can follow each other without limit, but selfing with three genes for
-10,000 generations takes about 500 MB, and twice as many take four times that.
+A plan with 2,000 wanted lines and 50 genes takes about a second and 300 MB, and one with 40,000
+batches takes about as long. A sowing that could fall short may keep up to a billion plants, and
+then takes a few seconds at most to count. Crossing two selected populations again and again can
+double a fraction's length each time, which is slow after about 25 generations. Steps can follow
+each other without limit, but selfing with three genes for 10,000 generations takes about 500 MB,
+and twice as many take four times that.
