@@ -1,9 +1,7 @@
 # Notes
 
 ## Open questions about the spec
-- Is "selected later" judged for a whole doubled line, or for each batch? It's taken to be the line,
-  as it is for seed. So if only one batch's offspring are selected, varying donors give one plantlet
-  each in the line's other batches too. That can cost donors, but never confidence.
+None.
 
 ## Rules that must always hold
 1. No cross is scheduled before both parents are available, and both are growing in that season.
@@ -21,19 +19,28 @@
 9. Every plantlet is planted in the season that it arrives, and each batch is just what I ordered,
    from donors that the plan had me keep in the season that they were cultured.
 10. No doubled plant is het.
-11. A program that was accepted before there were doubled haploids gives the same plan, even if it
-    uses `double`, `doubling` or `culture` as a name.
+11. A program that was accepted before there were doubled haploids or closed seasons gives the same
+    plan, even if it uses `double`, `doubling`, `culture`, `closed` or `in` as a name.
+12. No job falls in a closed season.
+13. Whichever seasons are closed, I get all the plants that I wanted, as early as they can be had.
 
 ## Other rules
 - `A x B` isn't the same line as `B x A`, since the mother gives the cytoplasm.
 - Markers tell 0, 1 and 2 copies apart before flowering, so a plant is selected and crossed in the
   same season.
-- A crossed or selfed line is made once, in the first season that its parents allow, and its seed is
-  stored without loss. Plants last one season, so a line is sown and selected again in each season
-  that needs it.
+- A crossed or selfed line is made once, in the first season in which all its parents can be growing,
+  and its seed is stored without loss. Plants last one season, so a line is sown and selected again
+  in each season that needs it.
 - A doubled line has one batch for each season that needs it, with donors of its own. A batch counts
   as a sowing, so one that can't fall short takes no part of the risk.
-- At the start of a statement, `doubling` and `culture` are names if `=` follows, and otherwise settings.
+- A batch may be in culture during a closed season, but the lab doesn't hold it any longer for that.
+  So its own season and its donors' both have to be open, and so on back if the donors are doubled too.
+  Otherwise the batch and its donors are put off together, and so is a cross that needs the batch.
+- "Selected later" is judged for a whole doubled line, and not for each batch. The owner has settled
+  this. So if only one batch's offspring are selected, varying donors give one plantlet each in the
+  line's other batches too.
+- At the start of a statement, `doubling`, `culture` and `closed` are names if `=` follows, and
+  otherwise settings.
 - A wanted line is grown in the first season that it can be. Lines that nothing wanted depends on
   aren't grown, but their mistakes are still errors.
 - Each use of a line has plants of its own, including the wanted plants and each side of `A x A`.
