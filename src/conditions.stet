@@ -1,4 +1,6 @@
-// The settings that turn inheritance fractions into numbers of seeds and plants.
+// The settings that turn inheritance fractions into numbers of seeds and plants, and say when they
+// can be grown.
+import ./pedigree { Season }
 import ./quantities { Count, Percentage }
 
 // Whether the confidence is that every sowing succeeds, or that any one of them does.
@@ -19,4 +21,5 @@ pub data Conditions {
   doubling: Survival = Percentage.whole(70),
   plantlets_per_donor_plant: Count = 10,
   seasons_in_culture: Count = 2,
+  closed_seasons: Set<Season> = Set(),
 }

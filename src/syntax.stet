@@ -44,6 +44,10 @@ pub fn parse(text: Str) -> Program {
     if reader.eat("genes") {
       program.genes.push(reader.name("a gene"))
       while reader.eat(",") { program.genes.push(reader.name("a gene")) }
+    } else if reader.eat_unless_defined("closed") {
+      reader.demand("in")
+      reader.demand("season")
+      program.conditions.closed_seasons.add(reader.count())
     } else if parse_setting(edit reader, edit program.conditions) is some(setting) {
       if given_settings.has(setting) {
         fail Mistake { at, message: "the {setting} is already set" }

@@ -111,6 +111,33 @@ test "the words for doubled haploids are still good names" {
   expect program.conditions == Conditions {}
 }
 
+test "closed seasons may come anywhere, in any order and more than once" {
+  program = parse("""
+    closed in season 9  line A from season 2  closed in season 1000000000000000000
+    L = A then self  closed in season 1  want 1 plant of L  closed in season 9
+    """)
+  expect program.conditions.closed_seasons.keys().sorted() == [1, 9, 1_000_000_000_000_000_000]
+  expect program.statements.size == 3
+}
+
+test "a closed season is one count, after its own words" {
+  count = "expected a whole number from 1 to 1,000,000,000,000,000,000"
+  for number in ["0", "-1", "1.5", "1000000000000000001"] {
+    expect mistake_in("closed in season {number}") == "17: {count}, but found '{number}'"
+  }
+
+  expect mistake_in("closed season 3") == "7: expected 'in', but found 'season'"
+  expect mistake_in("closed in 3") == "10: expected 'season', but found '3'"
+  expect mistake_in("closed in season 3, 4") == "18: expected a statement, but found ','"
+}
+
+test "the words for closed seasons are still good names" {
+  word = each("closed", "in", "season")
+  program = parse("genes {word}  line {word}  {word} # a name\n = {word}  closed in season 2")
+  expect program.statements is [:founder(_), :definition(name, _)] and name.text == word
+  expect program.conditions.closed_seasons.keys() == [2]
+}
+
 type Reading = accepted(Program) | refused(Mistake)
 
 fn reading_of(text: Str) -> Reading {
