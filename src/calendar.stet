@@ -10,7 +10,7 @@ import ./quantities { Count }
 pub type Lead = i128 where it >= 0
 
 pub type Calendar {
-  culture: Count,
+  pub readonly culture: Count,
   // For each closed season, the next open one.
   reopenings: Map<Season, Season>,
   // `(season % culture, season)` for each closed season, in order. All the seasons that a plantlet

@@ -40,8 +40,8 @@ test "every generation's fraction and first season are the model's" (seed: u64) 
   lines = breeder.model.lines
   expect expanded.pedigree.lines.map(line => "{line.generation.qualifying}")
     == lines.map(line => share(line.seed, plant => line.kept.has(plant)))
-  culture = expanded.conditions.seasons_in_culture
-  expect schedule.arrange(expanded.pedigree, expanded.wants, culture).map(slot => Int(slot.ready))
+  expect schedule.arrange(expanded.pedigree, expanded.wants, expanded.conditions)
+      .map(slot => Int(slot.ready))
     == lines.map(line => line.ready)
 }
 

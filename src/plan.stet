@@ -48,8 +48,7 @@ pub table Limit | most: Count {
 
 pub fn make(design: Design) -> Plan {
   claim if succeeds {
-    result.slots
-      == schedule.arrange(design.pedigree, design.wants, design.conditions.seasons_in_culture)
+    result.slots == schedule.arrange(design.pedigree, design.wants, design.conditions)
   }
 
   claim if succeeds { result.work.size == design.pedigree.lines.size }
@@ -107,7 +106,7 @@ pub fn make(design: Design) -> Plan {
 
   lines = design.pedigree.lines
   conditions = design.conditions
-  slots = schedule.arrange(design.pedigree, design.wants, conditions.seasons_in_culture)
+  slots = schedule.arrange(design.pedigree, design.wants, conditions)
 
   risky_sowings = count_risky_sowings(design, slots)
   risk = risk_per_sowing(conditions, risky_sowings)

@@ -92,3 +92,12 @@ test "each batch takes a part of the risk, and has its own donors" {
     """)
     == "Farm 2>2, Farm 2>2, Late 1>1, DH 6>1, DH 6>1"
 }
+
+test "two uses that are put off to one season share a sowing or a batch, and one part of the risk" {
+  line = each("F1 x Farm then select A", "F1 then double selecting A")
+  statements = """
+    doubling 100%  line Late from season 5  L = {line}  want 1 plant of L  want 1 plant of L x Late
+    """
+  expect counts(statements).ends_with("Late 1>1, L 6>1, L 6>1")
+  expect counts("{statements}  closed in season 3  closed in season 4").ends_with("Late 1>1, L 8>2")
+}

@@ -43,10 +43,11 @@ spec fn Plan.has_parents_for(self, id: LineId, origin: Origin, conditions: Condi
   id < @work.size and id < @slots.size and every parent in origin.parents() {
     parent < @work.size
       and @work[id].parents.get(parent) is some(needed)
+      and @slots[id].made is some(made)
       and @work[parent].sets_aside(
         needed.plants * origin.sides_taken_by(parent),
         :parent_of(id),
-        @slots[id].ready - 1,
+        made,
       )
   }
 }
@@ -207,7 +208,8 @@ proof fn every_use_is_set_aside(plan: Plan, design: Design) {
     } else {
       prove every parent in line.recipe.origin.parents() {
         parent < id
-          and plan.slots[parent].times_grown_for(:parent_of(id), plan.slots[id].ready - 1)
+          and plan.slots[id].made is some(made)
+          and plan.slots[parent].times_grown_for(:parent_of(id), made)
             == line.recipe.origin.sides_taken_by(parent)
       }
     }

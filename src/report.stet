@@ -123,6 +123,11 @@ fn Report.work_lists(self) -> Text {
     )
   }
 
+  last_season = jobs.keys().max() else panic("something is wanted")
+  for season in @design.conditions.closed_seasons {
+    if season < last_season { jobs.get_or_insert(season, []).push("Closed.") }
+  }
+
   var text = ""
   for season in jobs.keys().sorted() {
     text.add("\nSeason {season}\n")
@@ -173,16 +178,19 @@ fn Report.use_text(self, use: Use) -> Text {
 // Returns the jobs that make the line, each with its season.
 fn Report.breeding_jobs(self, id: LineId) -> List<(Season, Text)> {
   work = @plan.work[id]
-  season = @plan.slots[id].ready - 1
+  slot = @plan.slots[id]
   harvest = "Harvest {counted(work.seeds, "seed")} of {@labels[id]}."
   match @design.pedigree.lines[id].recipe.origin {
     :founder(_) => []
     :cross(mother, father) => {
       sides = [mother, father].map(parent => @parent_text(parent, work.parents[parent], "seed"))
-      [(season, "Cross {sides.join(" x ")}. {harvest}")]
+      [(slot.harvest_season(), "Cross {sides.join(" x ")}. {harvest}")]
     }
     :selfed(parent) => [
-      (season, "Self {@parent_text(parent, work.parents[parent], "seed")}. {harvest}"),
+      (
+        slot.harvest_season(),
+        "Self {@parent_text(parent, work.parents[parent], "seed")}. {harvest}",
+      ),
     ]
     :doubled(donor) => work.sowings.keys().map(arrival => @culture_job(donor, id, arrival))
   }

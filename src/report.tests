@@ -86,3 +86,9 @@ test "seasons are exact, however many of the longest cultures follow each other"
     .contains("of DH for season 20000000000000000001.\n\nSeason 20000000000000000001\n  Plant ")
   expect report_for("{statements}  want 1 plant of F1") == report_for("want 1 plant of F1")
 }
+
+test "a closed season is listed if it's before the last job, even if it puts nothing off" {
+  statements = "line Late from season 5  want 1 plant of F1 x Late"
+  expect report_for("closed in season 7  closed in season 3  {statements}")
+    == report_for(statements).replace("Season 5\n", "Season 3\n  Closed.\n\nSeason 5\n")
+}

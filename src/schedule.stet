@@ -5,6 +5,10 @@
 //
 // A doubled line's plantlets can't be stored. Each of its sowings is a batch of its own, whose
 // donors are grown `culture` seasons earlier.
+//
+// Nothing grows in a closed season, so a line that's ready may still have to miss a later one.
+import ./calendar { Calendar, Lead }
+import ./conditions { Conditions }
 import ./design { Want }
 import ./pedigree { LineId, Origin, Pedigree, Season }
 import ./quantities { Count }
@@ -13,9 +17,11 @@ import ./quantities { Count }
 pub type Purpose = wanted(Count) | parent_of(LineId) | donor_of(LineId, arrival: Season)
 
 pub data Slot {
-  // The first season in which there can be seed or plantlets. A crossed or selfed line is made in
-  // the season before.
+  // The season in which a crossed or selfed line's seed is harvested.
+  made: Season?,
+  // The first season in which the line can be grown.
   ready: Season,
+  lead: Lead,
   // This is empty if no wanted line depends on this one.
   sowings: Map<Season, List<Purpose>> = Map(),
 }
@@ -61,9 +67,7 @@ pub spec fn times_wanted(id: Int, plants: Int, wants: [Want]) -> Int {
   wants.count(want => want.line == id and want.plants == plants)
 }
 
-spec fn Slot.is_made_in(self, season: Int) -> Bool {
-  not @sowings.is_empty() and season == @ready - 1
-}
+spec fn Slot.is_made_in(self, season: Int) -> Bool { not @sowings.is_empty() and @made == season }
 
 spec fn earliest_season(origin: Origin, slots: [Slot], culture: Int) -> Int? {
   match origin {
@@ -86,7 +90,9 @@ spec fn has_parents_growing(slots: [Slot], pedigree: Pedigree, id: Int, culture:
   }
 
   slot.sowings.is_empty() or every parent in line.recipe.origin.parents() {
-    parent < slots.size and slots[parent].times_grown_for(:parent_of(id), slot.ready - 1) > 0
+    parent < slots.size
+      and slot.made is some(made)
+      and slots[parent].times_grown_for(:parent_of(id), made) > 0
   }
 }
 
@@ -122,10 +128,11 @@ pub spec fn grows_just_what_is_needed(
 }
 
 // Returns a slot for each line of the pedigree.
-pub fn arrange(pedigree: Pedigree, wants: [Want], culture: Count) -> List<Slot> {
+pub fn arrange(pedigree: Pedigree, wants: [Want], conditions: Conditions) -> List<Slot> {
   claim result.size == pedigree.lines.size
   claim every id, slot in result {
-    slot.ready == earliest_season(pedigree.lines[id].recipe.origin, result, culture)
+    slot.ready
+      == earliest_season(pedigree.lines[id].recipe.origin, result, conditions.seasons_in_culture)
   }
 
   // Nothing is sown before there's seed of it.
@@ -133,21 +140,19 @@ pub fn arrange(pedigree: Pedigree, wants: [Want], culture: Count) -> List<Slot> 
     every season, _ in slot.sowings { season >= slot.ready }
   }
 
-  claim every id in 0..result.size { has_parents_growing(result, pedigree, id, culture) }
+  claim every id in 0..result.size {
+    has_parents_growing(result, pedigree, id, conditions.seasons_in_culture)
+  }
+
   claim every id in 0..result.size { has_parents_sown(result, pedigree, id) }
   claim has_wants(result, wants)
-  claim grows_just_what_is_needed(result, pedigree, wants, culture)
+  claim grows_just_what_is_needed(result, pedigree, wants, conditions.seasons_in_culture)
 
+  culture = conditions.seasons_in_culture
+  calendar = Calendar(conditions.closed_seasons, culture)
   var slots = List<Slot>()
   for line in pedigree.lines {
-    ready: Season = match line.recipe.origin {
-      :founder(founder) => founder.first_season
-      :cross(mother, father) => max(slots[mother].ready, slots[father].ready) + 1
-      :selfed(parent) => slots[parent].ready + 1
-      :doubled(donor) => slots[donor].ready + culture
-    }
-
-    slots.push(Slot { ready })
+    slots.push(earliest_slot(line.recipe.origin, slots, calendar))
   }
 
   for at, want in wants {
@@ -178,20 +183,42 @@ pub fn arrange(pedigree: Pedigree, wants: [Want], culture: Count) -> List<Slot> 
     }
 
     if slots[id].sowings.is_empty() { continue }
-    season = slots[id].ready - 1
     match line.recipe.origin {
       :founder(_) => {}
       :cross(mother, father) => {
-        slots[mother].grow_for(:parent_of(id), season)
-        slots[father].grow_for(:parent_of(id), season)
+        slots[mother].grow_for(:parent_of(id), slots[id].harvest_season())
+        slots[father].grow_for(:parent_of(id), slots[id].harvest_season())
       }
-      :selfed(parent) => slots[parent].grow_for(:parent_of(id), season)
+      :selfed(parent) => slots[parent].grow_for(:parent_of(id), slots[id].harvest_season())
       :doubled(donor) => slots[donor].grow_donors(id, copy slots[id], culture)
     }
   }
 
   slots
 }
+
+// `slots` has to hold the line's parents.
+fn earliest_slot(origin: Origin, slots: [Slot], calendar: Calendar) -> Slot {
+  (made, available, lead): (Season?, Season, Lead) = match origin {
+    :founder(founder) => (none, founder.first_season, 0)
+    :cross(mother, father) => {
+      // A season that's clear for the longer lead is clear for the shorter.
+      together = calendar.first_clear(
+        max(slots[mother].ready, slots[father].ready),
+        max(slots[mother].lead, slots[father].lead),
+      )
+
+      (together, together + 1, 0)
+    }
+    :selfed(parent) => (slots[parent].ready, slots[parent].ready + 1, 0)
+    :doubled(donor) =>
+      (none, slots[donor].ready + calendar.culture, slots[donor].lead + calendar.culture)
+  }
+
+  Slot { made, ready: calendar.first_clear(available, lead), lead }
+}
+
+pub fn Slot.harvest_season(self) -> Season { @made else panic("the line is crossed or selfed") }
 
 fn Slot.grow_for(edit self, purpose: Purpose, season: Season) {
   claim @ready == old @ready and not @sowings.is_empty()
