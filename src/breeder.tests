@@ -53,6 +53,7 @@ fn any_settings(edit rng: random.Rng) -> Settings {
     doubling: one_of(edit rng, [percent(50), percent(70), with_places, percent(100)]),
     plantlets_per_donor: one_of(edit rng, [1, 3, 10, 40]),
     culture: one_of(edit rng, [1, 2, 2, 3]),
+    closed: List.filled_by(one_of(edit rng, [0, 0, 1, 3, 8]), _ => 1 + rng.below(16)),
   }
 }
 
@@ -86,6 +87,10 @@ pub fn Breeder.program(self) -> Text {
 
   if settings.culture != 2 {
     lines.push("culture takes {settings.culture.with_noun("season", "seasons")}")
+  }
+
+  for season in settings.closed {
+    lines.insert(season % (lines.size + 1), "closed in season {season}")
   }
 
   lines.join("\n")

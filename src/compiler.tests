@@ -66,6 +66,7 @@ test "the random programs use the whole language, and most are small enough for 
     " x (", " × ", "((", "cross with", "backcross to (", "3 times selecting", "self 2 times",
     "then select", "fixed D", "from season", "per sowing", "germination", "crossed plant",
     "selfed plant", "double selecting", "double)", "doubling", "donor plant", "culture takes",
+    "closed in season",
   ] {
     expect programs.contains(words)
   }
@@ -78,6 +79,7 @@ test "the random programs use the whole language, and most are small enough for 
     "No sowing",
     "one plantlet from each",
     "1 season in culture",
+    "Closed.",
   ] {
     expect plans.any(plan => plan.contains(words))
   }
@@ -124,6 +126,7 @@ test "most plans with many batches are small enough for the model" {
 
   expect plans.size >= 35
   expect plans.all(plan => plan.count("  Plant ") >= 2)
+  expect 10 <= plans.count(plan => plan.contains("Closed.")) <= plans.size - 10
 }
 
 const three_founders =

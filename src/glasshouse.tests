@@ -84,6 +84,7 @@ fn Glasshouse.grow(
   survival: Percent,
   instructions: [Text],
 ) -> Bool {
+  if @model.settings.closed.has(@season) { panic("the glasshouse is open") }
   var plants = List<Plant>()
   for plant in sown {
     if @rng.below(survival.whole) < survival.parts and @qualifies(plant, instructions) {

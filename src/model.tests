@@ -30,6 +30,8 @@ pub data Line {
   asks: List<Ask>,
   seed: Map<Plant, Nat>,
   kept: Map<Plant, Nat>,
+  // The season in which a crossed or selfed line is harvested.
+  made: Int?,
   ready: Int,
   first_made_by: Text,
 }
@@ -85,6 +87,7 @@ pub data Settings {
   doubling: Percent = percent(70),
   plantlets_per_donor: Int = 10,
   culture: Int = 2,
+  closed: List<Int> = [],
 }
 
 pub data Want { line: Int, plants: Int }
@@ -125,7 +128,7 @@ pub fn Model.traits(self, asks: [Ask]) -> List<Text> {
 pub fn Model.declare(edit self, name: Str, founder: Founder) {
   @founders[name] = founder
   seed = Map.of_pairs([(founder.plant, Nat.from_u64(1))])
-  @names[name] = @unselected(name, [], seed, founder.season)
+  @names[name] = @unselected(name, [], seed)
 }
 
 pub fn Model.cross(edit self, mother: Int, father: Int) -> Int {
@@ -138,7 +141,7 @@ pub fn Model.cross(edit self, mother: Int, father: Int) -> Int {
   }
 
   ancestry = "{@lines[mother].history()} x {@lines[father].history()}"
-  @unselected(ancestry, [mother, father], seed, max(@lines[mother].ready, @lines[father].ready) + 1)
+  @unselected(ancestry, [mother, father], seed)
 }
 
 fn Model.gametes(self, plants: Map<Plant, Nat>) -> Map<Int, Nat> {
@@ -164,7 +167,7 @@ pub fn Model.self_pollinate(edit self, parent: Int) -> Int {
     }
   }
 
-  @unselected("self {@lines[parent].history()}", [parent], seed, @lines[parent].ready + 1)
+  @unselected("self {@lines[parent].history()}", [parent], seed)
 }
 
 pub fn Model.double(edit self, donor: Int) -> Int {
@@ -173,8 +176,7 @@ pub fn Model.double(edit self, donor: Int) -> Int {
     plantlets[Plant { egg: pollen, pollen }] = weight
   }
 
-  ready = @lines[donor].ready + @settings.culture
-  @unselected("double {@lines[donor].history()}", [donor], plantlets, ready)
+  @unselected("double {@lines[donor].history()}", [donor], plantlets)
 }
 
 // Returns none if no plant of the line qualifies.
@@ -191,15 +193,37 @@ pub fn Model.select(edit self, from: Int, asks: [Ask]) -> Int? {
   @find_or_add(line)
 }
 
-fn Model.unselected(
-  edit self,
-  ancestry: Str,
-  parents: [Int],
-  seed: Map<Plant, Nat>,
-  ready: Int,
-) -> Int {
+// Finds the line's seasons by trying each in turn.
+fn Model.unselected(edit self, ancestry: Str, parents: [Int], seed: Map<Plant, Nat>) -> Int {
   asks = List.filled(@genes.size, Ask.nothing)
-  @find_or_add(Line { ancestry, parents, asks, seed, kept: seed, ready, first_made_by: @statement })
+  var line = Line {
+    ancestry,
+    parents,
+    asks,
+    seed,
+    kept: seed,
+    made: none,
+    ready: 1,
+    first_made_by: @statement,
+  }
+
+  if not parents.is_empty() and not line.is_doubled() {
+    var season = 1
+    while not parents.all(parent => @can_grow(@lines[parent], season)) { season += 1 }
+    line.made = season
+  }
+
+  while not @can_grow(line, line.ready) { line.ready += 1 }
+  @find_or_add(line)
+}
+
+fn Model.can_grow(self, line: Line, season: Int) -> Bool {
+  if @settings.closed.has(season) { return false }
+  if line.is_doubled() {
+    return @can_grow(@lines[line.parents[0]], season - @settings.culture)
+  }
+
+  if line.made is some(made) { season > made } else { season >= @founders[line.ancestry].season }
 }
 
 fn Model.find_or_add(edit self, take line: Line) -> Int {

@@ -51,7 +51,8 @@ fn Plan.seasons_sown(self, id: Int) -> Set<Int> {
 
 // Seed is made once, and plantlets just in time for each season that needs them.
 fn Plan.seasons_made(self, id: Int) -> List<Int> {
-  if not @model.lines[id].is_doubled() { return [@model.lines[id].ready - 1] }
+  if @model.lines[id].parents.is_empty() { return [] }
+  if @model.lines[id].made is some(season) { return [season] }
   @seasons_sown(id).map(season => season - @model.settings.culture)
 }
 
@@ -245,16 +246,16 @@ fn Plan.genes(self, line: Line) -> Text {
 
 fn Plan.work_lists(self) -> Text {
   var text = ""
-  for season in Set.of(@sowings.map(sowing => sowing.season)).keys().sorted() {
+  closed = @model.settings.closed.filter(season => @sowings.any(sowing => sowing.season > season))
+  for season in Set.of(@sowings.map(sowing => sowing.season) + closed).keys().sorted() {
     text.add("\nSeason {season}\n")
+    if closed.has(season) { text.add("  Closed.\n") }
     for sowing in @sowings {
       if sowing.season == season { text.add("  {@sowing_job(sowing)}\n") }
     }
 
     for id in @grown {
-      if @seasons_made(id).has(season) and not @model.lines[id].parents.is_empty() {
-        text.add("  {@breeding_job(id, season)}\n")
-      }
+      if @seasons_made(id).has(season) { text.add("  {@breeding_job(id, season)}\n") }
     }
 
     for want in @model.wants {
