@@ -58,3 +58,23 @@ awk '$1 == "Culture" { print $(NF - 6), $(NF - 3) ".", $NF }' batches.plan | sor
 awk '$1 == "Season" { season = $2 } $1 == "Plant" { print $2, $5, season "." }' batches.plan |
   sort > planted
 cmp ordered planted
+
+# The 2,000 wanted lines all wait out 100,000 closed seasons, and then have the same jobs.
+awk 'BEGIN { for (season = 100002; season > 2; season--) print "closed in season " season }' |
+  cat wide.cross - > closed.cross
+"$PROGRAM" closed.cross > closed.plan
+test "$(grep -c '^  Closed' closed.plan)" = 100000
+test "$(grep '^Season' closed.plan | tail -n 1)" = 'Season 100007'
+grep -v -e '^Season' -e '^$' wide.plan > open.jobs
+grep -v -e '^Season' -e '^$' -e '^  Closed' closed.plan | cmp open.jobs -
+
+# 20,000 doublings in a row fit between closed summers, but only after the repairs in season 39,999.
+awk 'BEGIN {
+  print "line Farm  want 1 plant of Farm"
+  for (step = 0; step < 20000; step++) print "  then double"
+  for (season = 2; season <= 100000; season += 2) print "closed in season " season
+  print "closed in season 39999"
+}' > summers.cross
+"$PROGRAM" summers.cross > summers.plan
+test "$(awk '$1 == "Season" { season = $2 } $1 == "Sow" { print season }' summers.plan)" = 40001
+test "$(grep '^Season' summers.plan | tail -n 1)" = 'Season 80001'
