@@ -31,11 +31,24 @@ pub fn Calendar.new(closed: Set<Season>, culture: Count) -> Calendar {
 
 pub fn Calendar.first_clear(self, from: Season, lead: Lead) -> Season {
   var season = from
-  while @obstacle(season, lead) is some(closed) { season += @reopenings[closed] - closed }
+  while @obstacle(season, lead) is not none { season = @next_to_try(season, lead) }
   season
 }
 
-// Returns a closed season that the plant would need, if there is one.
+// Looks at one season of each remainder. If none is clear, then no later one is until the first of
+// their obstacles is more than `lead` behind.
+fn Calendar.next_to_try(self, from: Season, lead: Lead) -> Season {
+  var season = from, first_obstacle = from
+  while season < from + @culture {
+    closed = @obstacle(season, lead) else return season
+    first_obstacle = min(first_obstacle, closed)
+    season += @reopenings[closed] - closed
+  }
+
+  max(season, first_obstacle + lead + 1)
+}
+
+// Returns the latest closed season that the plant would need, if there is one.
 fn Calendar.obstacle(self, season: Season, lead: Lead) -> Season? {
   remainder = season % @culture
   after = @by_remainder.partition_point(entry => entry <= (remainder, season))

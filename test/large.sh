@@ -78,3 +78,12 @@ awk 'BEGIN {
 "$PROGRAM" summers.cross > summers.plan
 test "$(awk '$1 == "Season" { season = $2 } $1 == "Sow" { print season }' summers.plan)" = 40001
 test "$(grep '^Season' summers.plan | tail -n 1)" = 'Season 80001'
+
+# Each gap between closures is one longer than the last, and all are too short for the doublings.
+awk 'BEGIN {
+  print "culture takes 1 season  line Farm  want 1 plant of Farm"
+  for (step = 0; step < 40000; step++) print "  then double"
+  for (gap = 0; gap <= 40000; gap++) print "closed in season " (season += gap + 1)
+}' > gaps.cross
+"$PROGRAM" gaps.cross > gaps.plan
+test "$(awk '$1 == "Season" { season = $2 } $1 == "Sow" { print season }' gaps.plan)" = 800060002
