@@ -56,10 +56,12 @@ pub fn make(design: Design) -> Plan {
     every line_work in result.work { line_work.adds_up() }
   }
 
-  // Nothing is sown before there's seed of it.
+  // Nothing is sown before there's seed of it, or in a closed season.
   claim if succeeds {
     every id, line_work in result.work {
-      every season, _ in line_work.sowings { season >= result.slots[id].ready }
+      every season, _ in line_work.sowings {
+        season >= result.slots[id].ready and schedule.is_open(season, design.conditions)
+      }
     }
   }
 

@@ -186,6 +186,12 @@ proof fn every_use_is_set_aside(plan: Plan, design: Design) {
   require schedule.grows_just_what_is_needed(
     plan.slots, design.pedigree, design.wants, design.conditions.seasons_in_culture,
   )
+  require every id in 0..plan.slots.size {
+    schedule.has_parents_growing(
+      plan.slots, design.pedigree, id, design.conditions.seasons_in_culture,
+    )
+  }
+
   require every want in design.wants { want.line < plan.slots.size }
   require every id, work in plan.work { follows_slot(work.sowings, id, plan.slots[id], plan.work) }
   claim plan.has_plants_for_each_use(design)

@@ -7,6 +7,8 @@
 // donors are grown `culture` seasons earlier.
 //
 // Nothing grows in a closed season, so a line that's ready may still have to miss a later one.
+part season_rules
+
 import ./calendar { Calendar, Lead }
 import ./conditions { Conditions }
 import ./design { Want }
@@ -69,18 +71,9 @@ pub spec fn times_wanted(id: Int, plants: Int, wants: [Want]) -> Int {
 
 spec fn Slot.is_made_in(self, season: Int) -> Bool { not @sowings.is_empty() and @made == season }
 
-spec fn earliest_season(origin: Origin, slots: [Slot], culture: Int) -> Int? {
-  match origin {
-    :founder(founder) => founder.first_season
-    :cross(mother, father) => max((try slots.get(mother)).ready, (try slots.get(father)).ready) + 1
-    :selfed(parent) => (try slots.get(parent)).ready + 1
-    :doubled(donor) => (try slots.get(donor)).ready + culture
-  }
-}
-
 // If the line is ever sown, each of its parents is growing in the season in which it's made.
 // Each batch has its donors growing in the season in which they're cultured.
-spec fn has_parents_growing(slots: [Slot], pedigree: Pedigree, id: Int, culture: Int) -> Bool {
+pub spec fn has_parents_growing(slots: [Slot], pedigree: Pedigree, id: Int, culture: Int) -> Bool {
   slot = slots.get(id) else return false
   line = pedigree.lines.get(id) else return false
   if line.recipe.origin is :doubled(donor) {
@@ -130,14 +123,13 @@ pub spec fn grows_just_what_is_needed(
 // Returns a slot for each line of the pedigree.
 pub fn arrange(pedigree: Pedigree, wants: [Want], conditions: Conditions) -> List<Slot> {
   claim result.size == pedigree.lines.size
-  claim every id, slot in result {
-    slot.ready
-      == earliest_season(pedigree.lines[id].recipe.origin, result, conditions.seasons_in_culture)
-  }
 
-  // Nothing is sown before there's seed of it.
+  // No plan could have any line sooner.
+  claim every id, slot in result { is_earliest(slot.made, slot.ready, id, pedigree, conditions) }
+
+  // Nothing is sown before there's seed of it, or in a closed season.
   claim every slot in result {
-    every season, _ in slot.sowings { season >= slot.ready }
+    every season, _ in slot.sowings { season >= slot.ready and is_open(season, conditions) }
   }
 
   claim every id in 0..result.size {
@@ -149,13 +141,12 @@ pub fn arrange(pedigree: Pedigree, wants: [Want], conditions: Conditions) -> Lis
   claim grows_just_what_is_needed(result, pedigree, wants, conditions.seasons_in_culture)
 
   culture = conditions.seasons_in_culture
-  calendar = Calendar(conditions.closed_seasons, culture)
-  var slots = List<Slot>()
-  for line in pedigree.lines {
-    slots.push(earliest_slot(line.recipe.origin, slots, calendar))
-  }
-
+  var slots = earliest_slots(pedigree, conditions)
   for at, want in wants {
+    invariant every id, slot in slots {
+      every season, _ in slot.sowings { can_grow(id, season, pedigree, conditions) }
+    }
+
     invariant every id, slot in slots {
       every purpose: Purpose, season: Season {
         slot.times_grown_for(purpose, season)
@@ -171,6 +162,10 @@ pub fn arrange(pedigree: Pedigree, wants: [Want], conditions: Conditions) -> Lis
   }
 
   for id, line in reverse pedigree.lines {
+    invariant every other, slot in slots {
+      every season, _ in slot.sowings { can_grow(other, season, pedigree, conditions) }
+    }
+
     invariant every other, slot in slots {
       every purpose: Purpose, time: Season {
         slot.times_grown_for(purpose, time)
@@ -197,8 +192,33 @@ pub fn arrange(pedigree: Pedigree, wants: [Want], conditions: Conditions) -> Lis
   slots
 }
 
+fn earliest_slots(pedigree: Pedigree, conditions: Conditions) -> List<Slot> {
+  claim result.size == pedigree.lines.size
+  claim every slot in result { slot.sowings.is_empty() }
+  claim every id, slot in result { is_earliest(slot.made, slot.ready, id, pedigree, conditions) }
+
+  calendar = Calendar(conditions.closed_seasons, conditions.seasons_in_culture)
+  var slots = List<Slot>()
+  for id, line in pedigree.lines {
+    invariant slots.size == id
+    invariant every done, slot in slots {
+      slot.sowings.is_empty()
+        and slot.describes(done, calendar, pedigree, conditions)
+        and is_earliest(slot.made, slot.ready, done, pedigree, conditions)
+    }
+
+    slot = earliest_slot(line.recipe.origin, slots, calendar)
+    proof no_plan_is_sooner(slot, slots, calendar, pedigree, conditions)
+    slots.push(slot)
+  }
+
+  slots
+}
+
 // `slots` has to hold the line's parents.
 fn earliest_slot(origin: Origin, slots: [Slot], calendar: Calendar) -> Slot {
+  claim result.sowings.is_empty() and result.follows_parents(origin, slots, calendar)
+
   (made, available, lead): (Season?, Season, Lead) = match origin {
     :founder(founder) => (none, founder.first_season, 0)
     :cross(mother, father) => {
@@ -221,7 +241,7 @@ fn earliest_slot(origin: Origin, slots: [Slot], calendar: Calendar) -> Slot {
 pub fn Slot.harvest_season(self) -> Season { @made else panic("the line is crossed or selfed") }
 
 fn Slot.grow_for(edit self, purpose: Purpose, season: Season) {
-  claim @ready == old @ready and not @sowings.is_empty()
+  claim @made == old @made and @ready == old @ready and not @sowings.is_empty()
   claim every time: Season {
     @sowings.has(time) == (time == season or (old @sowings).has(time))
   }
@@ -235,7 +255,7 @@ fn Slot.grow_for(edit self, purpose: Purpose, season: Season) {
 }
 
 fn Slot.grow_donors(edit self, offspring: LineId, batches: Slot, culture: Count) {
-  claim @ready == old @ready
+  claim @made == old @made and @ready == old @ready
   claim @sowings.is_empty() == ((old @sowings).is_empty() and batches.sowings.is_empty())
   claim every time: Season {
     @sowings.has(time) == (batches.sowings.has(time + culture) or (old @sowings).has(time))
