@@ -90,7 +90,6 @@ fn Calendar.next_to_try(self, from: Season, lead: Lead) -> Season {
 
   var season = from, first_obstacle = from
   while season < from + @culture {
-    invariant season >= from
     invariant every earlier: Season {
       if from <= earlier < season {
         not @is_clear(earlier, lead) and @is_blocked_since(first_obstacle, earlier)
@@ -123,10 +122,6 @@ fn Calendar.obstacle(self, season: Season, lead: Lead) -> Season? {
   remainder = season % @culture
   prove @by_remainder.is_partitioned(entry => entry <= (remainder, season))
   after = @by_remainder.partition_point(entry => entry <= (remainder, season))
-  prove every entry in @by_remainder {
-    if entry <= (remainder, season) { after > 0 and entry <= @by_remainder[after - 1] }
-  }
-
   (its_remainder, closed) = try @by_remainder.get(after - 1)
   if its_remainder == remainder and closed >= season - lead { closed } else { none }
 }
@@ -153,8 +148,6 @@ proof fn obstacles_come_round_again(
     if from <= later <= first_obstacle + lead { not calendar.is_clear(later, lead) }
   } by {
     offset = (later - from) % calendar.culture
-    remainders_move_together(offset, later - from, from, calendar.culture)
-    prove from + offset <= later and (from + offset) % calendar.culture == later % calendar.culture
     prove calendar.is_blocked_since(first_obstacle, from + offset)
   }
 }

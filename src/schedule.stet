@@ -144,10 +144,6 @@ pub fn arrange(pedigree: Pedigree, wants: [Want], conditions: Conditions) -> Lis
   var slots = earliest_slots(pedigree, conditions)
   for at, want in wants {
     invariant every id, slot in slots {
-      every season, _ in slot.sowings { can_grow(id, season, pedigree, conditions) }
-    }
-
-    invariant every id, slot in slots {
       every purpose: Purpose, season: Season {
         slot.times_grown_for(purpose, season)
           == if purpose is :wanted(plants) and season == slot.ready {
@@ -178,6 +174,16 @@ pub fn arrange(pedigree: Pedigree, wants: [Want], conditions: Conditions) -> Lis
     }
 
     if slots[id].sowings.is_empty() { continue }
+
+    // A parent is only asked for in a season in which it can grow.
+    prove if line.recipe.origin is :doubled(donor) {
+      every season: Season {
+        if slots[id].sowings.has(season + culture) { can_grow(donor, season, pedigree, conditions) }
+      }
+    } else if slots[id].made is some(made) {
+      can_harvest(line.recipe.origin, made, pedigree, conditions)
+    }
+
     match line.recipe.origin {
       :founder(_) => {}
       :cross(mother, father) => {
@@ -200,7 +206,7 @@ fn earliest_slots(pedigree: Pedigree, conditions: Conditions) -> List<Slot> {
   calendar = Calendar(conditions.closed_seasons, conditions.seasons_in_culture)
   var slots = List<Slot>()
   for id, line in pedigree.lines {
-    invariant slots.size == id
+    // Offspring need to know every season in which their parents can grow, and not just the first.
     invariant every done, slot in slots {
       slot.sowings.is_empty()
         and slot.describes(done, calendar, pedigree, conditions)
