@@ -44,10 +44,11 @@ Its plan ends with:
 | `doubling 70%` | The chance that a plantlet becomes a fertile plant. For plantlets, it replaces germination. |
 | `yield 10 plantlets per donor plant` | The plantlets that one plant's pollen gives. |
 | `culture takes 2 seasons` | How long after their donors are grown the plantlets arrive. |
+| `closed in season 3` | The glasshouse is shut in that season. Write one for each, if there are any, in any order. |
 
-The last seven are optional, and show their defaults. A name is a letter followed by letters, digits,
-`_`, `-` or `.`. It can't be a keyword such as `x` or `self`, though `double`, `doubling` and
-`culture` are good names.
+The seven from `confidence` to `culture` are optional, and show their defaults. A name is a letter
+followed by letters, digits, `_`, `-` or `.`. It can't be a keyword such as `x` or `self`, though
+`double`, `doubling`, `culture`, `closed` and `in` are good names.
 
 Line breaks, tabs and all of Unicode's space separators, such as a no-break space, are only spacing.
 A zero-width space, a combining accent or an en dash is refused, and the message gives its code, as
@@ -102,11 +103,28 @@ donors that are grown just in time. Each batch counts as a sowing. **Batches are
 they pass the same selection, but differ in the rest of their genes. To keep what one batch gave you,
 write `then self`, which gives seed to store.
 
+## Closed seasons
+
+Nothing grows in a closed season. Its work is put off for no longer than it must be, and so is
+whatever depends on that work. Seasons keep their numbers. If two uses of a line then fall in one
+season, they share one sowing. A closed season is listed if it comes before the plan's last job:
+
+    Season 3
+      Closed.
+
+The seed store and the lab stay open, so seed waits, and a batch may be in culture during a closure.
+But plantlets can't wait. If they would arrive in a closed season, their donors are grown later too.
+And if their donors' season is closed, there's no batch, so a cross that needs one is put off even
+though its own season is open.
+
 ## What's proved, and what's tested
 
 These are proved for every pedigree:
 - **Seasons.** A line is made only in a season in which its parents are sown. Nothing is sown before
-  its seed has been harvested or has arrived.
+  its seed has been harvested or has arrived. Nothing is sown or planted in a closed season, so
+  nothing is crossed, selfed or sent for culture in one.
+- **No delay.** Each line is made, and each wanted line is grown, in the first season that any plan
+  could manage, whichever seasons are closed.
 - **Batches.** Each batch has donors of its own, kept just as many seasons before it's planted as
   culture takes. They're the fewest that can give its plantlets.
 - **Fractions.** The fraction that qualifies is exactly what Punnett squares give for independent
@@ -136,7 +154,8 @@ These are only tested:
   that isn't an ancestor, and printing. Random programs use the whole language, with up to four
   genes. Their refusals and their whole printed plans are compared with those of a separate model,
   which follows whole plants. It skips about one plan in six, for a sowing of over 5,000 seeds.
-- That each printed `Order` matches its `Plant` job, in its count and its season.
+- That each printed `Order` matches its `Plant` job, in its count and its season, and that just the
+  closed seasons before the last job are listed.
 - That a `#` in a name is refused, and that the kind of space makes no difference. Random programs are
   tried with a `#` at every place, and with a mix of spaces.
 - Which plants each trait means, such as that `A` keeps both `het A` and `fixed A`. The proofs about
@@ -152,3 +171,6 @@ then takes a few seconds at most to count. Crossing two selected populations aga
 double a fraction's length each time, which is slow after about 25 generations. Steps can follow
 each other without limit, but selfing with three genes for 10,000 generations takes about 500 MB,
 and twice as many take four times that.
+
+A million closed seasons in a row take about two seconds. Each doubled line finds its own way past
+the separate closures that hold it up, so 2,000 lines that each wait out 10,000 take about four.
