@@ -123,46 +123,50 @@ These are proved for every pedigree:
 - **Seasons.** A line is made only in a season in which its parents are sown. Nothing is sown before
   its seed has been harvested or has arrived. Nothing is sown or planted in a closed season, so
   nothing is crossed, selfed or sent for culture in one.
-- **No delay.** Each line is made, and each wanted line is grown, in the first season that any plan
-  could manage, whichever seasons are closed.
-- **Batches.** Each batch has donors of its own, kept just as many seasons before it's planted as
-  culture takes. They're the fewest that can give its plantlets.
-- **Fractions.** The fraction that qualifies is exactly what Punnett squares give for independent
-  genes, from the parent plants that were kept. In a doubled line it's what their gametes give, and
-  no plant is het.
-- **Selections.** Selecting in a generation is refused exactly when none of its plants has the
+- **No delay.** Each cross or selfing is done, and each wanted line is grown, in the first season
+  that any plan could manage, whichever seasons are closed.
+- **Batches.** Each batch has donors of its own, and is planted just when their culture ends.
+- **Fractions.** Each fraction is exactly what Punnett squares give for independent genes, if each
+  parent is drawn independently from its line's selected plants. In a doubled line it's what the
+  donors' gametes give, and no plant is het.
+- **Selections.** A selection is refused exactly when no plant of that generation could have the
   traits, or a gene is undeclared or listed twice. Otherwise it keeps just the plants that have them.
-- **Sharing.** Two lines are shared exactly when they have the same parents, are made from them in the
-  same way and have the same selection.
+- **Sharing.** Two lines are shared exactly when they have the same parents in the same order, are
+  made from them in the same way and have the same selection.
 - **Plants.** Each use has plants of its own, even each side of `A x A` and each of two equal `want`
   statements. A sowing keeps just the plants for its uses.
-- **Harvests.** Each harvest equals its line's sowings, and comes from the fewest parent plants that
-  can give it.
+- **Harvests.** Each harvest is just the seed that its line's sowings need. A harvest or a batch comes
+  from the fewest plants that can give it, at their yield or at one seed or plantlet each.
+- **Risks.** The risk, which is 5% at 95% confidence, is split equally among all the sowings that
+  could fall short. With `per sowing`, each has the whole of it.
 - **Sowing counts.** Each is the fewest seeds or plantlets whose exact binomial chance of falling
   short is within its risk, given that line's fraction and the germination or the doubling.
-- **Risks.** The sowings that could fall short are all counted, and their risks add up to just what
-  the confidence leaves. With `per sowing`, each has all of that.
-- **One seed from each.** A parent or a donor is held to one seed or plantlet exactly when it varies
-  in a gene that's selected in its offspring's line, or in any grown line that's bred from that.
+- **One seed from each.** Parents or donors give only one seed or plantlet each exactly when they vary
+  in a gene that's selected in their offspring's line, or in any grown line that's bred from that.
 
-The proofs begin after the expressions are read, and end before the plan is printed. They cover the
-runs that finish, and don't rule out a crash. That a fraction was reduced without loss is checked on
-every run.
+**It isn't proved that the plants in a cross are independent,** and both may come from one plant.
+Then the table of lines can be wrong about a gene that isn't selected in that cross or after it. It
+may even say 1/2 het where no plant can be. [REVIEWS.md](REVIEWS.md) has examples of this bug.
+
+The proofs begin once your program has been turned into generations, and end before the plan is
+printed. They cover the runs that finish, and don't rule out a crash. That a fraction was reduced
+without loss is checked on every run.
 
 These are only tested:
-- Reading the expressions, turning their steps into generations, refusing a backcross to a line
-  that isn't an ancestor, and printing. Random programs use the whole language, with up to four
-  genes. Their refusals and their whole printed plans are compared with those of a separate model,
-  which follows whole plants. It skips about one plan in six, for a sowing of over 5,000 seeds.
+- Reading the program, with its settings, its closed seasons and the genes that each `line` has.
+  Also turning steps into generations, refusing a backcross to a line that isn't an ancestor, and
+  printing. Random programs use the whole language, with up to four genes. Their refusals and their
+  whole printed plans are compared with those of a separate model, which also takes parents to be
+  independent. It skips about one plan in six, for a sowing of over 5,000 seeds.
 - That each printed `Order` matches its `Plant` job, in its count and its season, and that just the
   closed seasons before the last job are listed.
 - That a `#` in a name is refused, and that the kind of space makes no difference. Random programs are
   tried with a `#` at every place, and with a mix of spaces.
 - Which plants each trait means, such as that `A` keeps both `het A` and `fixed A`. The proofs about
   fractions and selections take that as given.
-- That the last three proved rules together give the confidence. That takes seeds to qualify
-  independently, and the plants that are kept to be a fair sample of those that qualify. Printed plans
-  are grown with random gametes in a simulated glasshouse.
+- That the whole plan succeeds with the confidence that you asked for. It follows from the last three
+  proved rules if seeds qualify independently, and the plants that you keep are a fair sample of those
+  that qualify. Printed plans are grown with random gametes in a simulated glasshouse.
 - That a whole plan is refused as too large only when it passes a limit in NOTES.md.
 
 A plan with 2,000 wanted lines and 50 genes takes about a second and 300 MB, and one with 40,000
