@@ -32,6 +32,23 @@ pub fn Breeder.new(seed: u64, is_careless: Bool = false) -> Breeder {
   breeder
 }
 
+// Left to chance, few programs cross two close relatives and leave a gene unselected. This breeder
+// makes each line from the latest few, and seldom selects.
+pub fn Breeder.of_one_family(seed: u64) -> Breeder {
+  var rng = random.new(seed)
+  model = Model { genes: gene_names[..=rng.below(2)], settings: any_settings(edit rng) }
+  var breeder = Breeder { rng, is_careless: false, model }
+  for _ in 0..2 { breeder.declare_founder() }
+  for _ in 0..4 + breeder.rng.below(6) { breeder.define_relative() }
+  names = breeder.model.names.keys()
+  for name in [names[names.size - 1], one_of(edit breeder.rng, names)] {
+    breeder.model.wants.push(Want { line: breeder.model.names[name], plants: 1 })
+    breeder.statements.push("want 1 plant of {name}")
+  }
+
+  breeder
+}
+
 const gene_names: List<Text> = ["A", "B", "C", "D"]
 
 fn one_of<T: Copy>(edit rng: random.Rng, choices: [T]) -> T { choices[rng.below(choices.size)] }
@@ -134,6 +151,26 @@ fn Breeder.define(edit self) {
   @statements.push("{name} = {expression.text}  # then self")
 }
 
+fn Breeder.define_relative(edit self) {
+  names = @model.names.keys()
+  name = @name_statement()
+  mother = one_of(edit @rng, names.last_items(2))
+  father = one_of(edit @rng, names.last_items(4))
+  parent = @model.names[mother]
+  var expression = match @rng.below(6) {
+    0 | 1 => Expression { text: "{mother} then self", line: @model.self_pollinate(parent) }
+    2 => Expression { text: "{mother} then double", line: @model.double(parent) }
+    else => Expression {
+      text: "{mother} x {father}",
+      line: @model.cross(parent, @model.names[father]),
+    }
+  }
+
+  if @rng.below(8) == 0 { @narrow(edit expression) }
+  @model.names[name] = expression.line
+  @statements.push("{name} = {expression.text}")
+}
+
 // The same statement is sometimes written twice.
 fn Breeder.want(edit self) {
   @model.statement = "want"
@@ -177,11 +214,7 @@ fn Breeder.expression(edit self, depth: Int) -> Expression {
         @repeat(edit expression, none)
       }
       4 => @double(edit expression)
-      else => {
-        asks = @choose_traits(expression.line)
-        expression.text.add(@clause(" then select", asks))
-        expression.line = @select(expression.line, asks, "")
-      }
+      else => @narrow(edit expression)
     }
   }
 
@@ -233,6 +266,12 @@ fn Breeder.double(edit self, edit expression: Expression) {
   asks = @choose_traits(plantlets)
   expression.text.add(" then double{@clause(" selecting", asks)}")
   expression.line = @select(plantlets, asks, "")
+}
+
+fn Breeder.narrow(edit self, edit expression: Expression) {
+  asks = @choose_traits(expression.line)
+  expression.text.add(@clause(" then select", asks))
+  expression.line = @select(expression.line, asks, "")
 }
 
 fn Breeder.slips(edit self) -> Bool { @is_careless and @rng.below(3) == 0 }

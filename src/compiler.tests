@@ -1,7 +1,8 @@
 import ./breeder { Breeder }
-import ./glasshouse { follow }
-import ./model { Founder, Model, Percent, Plant, share }
+import ./glasshouse { follow, sample_lines }
+import ./model { Founder, Model, Percent, Plant, percent, share }
 import ./model_plan { expected_plan }
+import ./printed_table { read_table }
 import ./schedule
 
 test "a program is refused just when the model finds a mistake in it" (seed: u64) {
@@ -170,6 +171,67 @@ test "over many tries, a plan succeeds about as often as it promises, and no les
 
   // At exactly 80%, the count would be 1,600 with a standard deviation of 18.
   expect 1600 - 3 * 18 <= successes <= 1800
+}
+
+// By Bernstein's inequality, luck alone puts a count further out less than once in a billion times.
+fn is_likely(count: Int, tries: Int, chance: F64) -> Bool {
+  expected = F64(tries) * chance
+  if chance == 0.0 or chance == 1.0 { return F64(count) == expected }
+  (F64(count) - expected).abs() <= 6.6 * (expected * (1.0 - chance)).sqrt() + 15.0
+}
+
+// Grows the plan many times, and returns the table's entries that its plants don't bear out.
+fn false_entries(plan: Str, model: Model, tries: Int) -> List<Text> {
+  samples = List.filled_by(tries, luck => sample_lines(plan, model, u64(luck)))
+  var entries = List<Text>()
+  for row in read_table(plan) {
+    plants = samples.filter_map(sample => sample.get(row.label))
+    for gene, name in model.genes {
+      copies = plants.map(plant => plant.copies(gene))
+      is_true = if row.chances(name) is some(chances) {
+        [0, 1, 2].all(
+          kind => is_likely(copies.count(each => each == kind), copies.size, chances[kind])
+        )
+      } else {
+        // The frequency is the mean of the chances of at least one copy and of two.
+        hits = List.filled_by(copies.size, at => copies[at] > at % 2).count(is_hit => is_hit)
+        is_likely(hits, copies.size, row.frequency(name))
+      }
+
+      if not is_true {
+        entries.push("{row.label}: {name} {row.genes.get(name) else "absent"}")
+      }
+    }
+  }
+
+  entries
+}
+
+test "every fraction in the table is true of the plants that a glasshouse grows" (seed: u64) {
+  var breeder = Breeder.of_one_family(seed)
+  breeder.model.settings.confidence = percent(95)
+  breeder.model.settings.is_per_sowing = false
+  plan = compile(breeder.program())
+  if read_table(plan).sum(row => row.seeds) > 300 { return }  // It's too large to grow so often.
+  expect false_entries(plan, breeder.model, 600) == []
+}
+
+test "the table is true of relatives, and of what's bred from them" {
+  expression = each(
+    "P x P",
+    "P x P then self",
+    "P x P then double",
+    "P x P x L0",
+    "(P x P) x (L2 x L0 x L0)",
+    "P x P then select A",
+    "L0 x P then backcross to P 3 times",
+    "(P x L0) x (L1 x P)",
+    "(P then double) x (P then double)",
+    "(P then select A) x P",
+  )
+
+  plan = compile("{three_founders}  P = L2 then double then self  want 2 plants of {expression}")
+  expect false_entries(plan, model_of_three_founders(), 2000) == []
 }
 
 test "a plan that would have trillions of plants counted is refused at once" {

@@ -17,25 +17,38 @@ type Glasshouse {
   // The batches that the lab has, by their line and the season in which they arrive.
   in_culture: Map<(Text, Int), List<Plant>> = Map(),
   delivered: Int = 0,
+  // One of the plants that were kept, for each line.
+  samples: Map<Text, Plant> = Map(),
 }
 
 // Returns how many wanted plants were delivered, or none if a sowing fell short.
 pub fn follow(plan: Str, model: Model, seed: u64) -> Int? {
   var house = Glasshouse { model, rng: random.new(seed) }
+  if house.work_through(plan) { house.delivered } else { none }
+}
+
+// Returns one plant of each line, up to the first sowing that falls short.
+pub fn sample_lines(plan: Str, model: Model, seed: u64) -> Map<Text, Plant> {
+  var house = Glasshouse { model, rng: random.new(seed) }
+  _ = house.work_through(plan)
+  house.samples
+}
+
+// Returns false if a sowing fell short.
+fn Glasshouse.work_through(edit self, plan: Str) -> Bool {
   for line in plan.lines() {
     words = line.words().map(word => copy word.trim_chars(punctuation))
     match words {
-      ["Season", number] => house.start_season(number_in(number))
+      ["Season", number] => @start_season(number_in(number))
       ["Sow", count, _, "of", label, ..] => {
-        if not house.sow(label, number_in(count), words[5..]) { return none }
+        if not @sow(label, number_in(count), words[5..]) { return false }
       }
       ["Plant", count, _, "of", label, ..] => {
-        if not house.plant(label, number_in(count), words[5..]) { return none }
+        if not @plant(label, number_in(count), words[5..]) { return false }
       }
-      ["Culture", ..] => house.culture(words)
-      ["Cross", ..] | ["Self", ..] => house.pollinate(words)
-      ["Done", count, _, "of", label] =>
-        house.delivered += house.use_plants(label, number_in(count)).size
+      ["Culture", ..] => @culture(words)
+      ["Cross", ..] | ["Self", ..] => @pollinate(words)
+      ["Done", count, _, "of", label] => @delivered += @use_plants(label, number_in(count)).size
       [label, ..] if words.has("stock") => {
         founder = if words.has("of") {
           words[(words.find("of") else panic("found")) + 1]
@@ -43,14 +56,14 @@ pub fn follow(plan: Str, model: Model, seed: u64) -> Int? {
           label
         }
 
-        house.stocks[label] = founder
+        @stocks[label] = founder
       }
       else => {}
     }
   }
 
-  if not house.in_culture.is_empty() { panic("every batch is planted") }
-  house.delivered
+  if not @in_culture.is_empty() { panic("every batch is planted") }
+  true
 }
 
 const punctuation = ascii_set(".,:()")
@@ -100,6 +113,7 @@ fn Glasshouse.grow(
 
   if plants.size < keep { return false }
   plants.truncate(keep)
+  @samples[label] = plants[0]
   @growing[label] = plants
   true
 }
