@@ -52,6 +52,20 @@ test "the whole printed plan is the model's" (seed: u64) {
   expect compile(breeder.program()) == expected
 }
 
+test "the plan for one family is the model's" (seed: u64) {
+  breeder = Breeder.of_one_family(seed)
+  expected = expected_plan(breeder.model) else return
+  expect compile(breeder.program()) == expected
+}
+
+test "most families are small enough to grow, and many have related parents" {
+  plans = List
+    .filled_by(100, seed => expected_plan(Breeder.of_one_family(u64(seed)).model))
+    .filter_map(plan => plan)
+  expect plans.count(plan => read_table(plan).sum(row => row.seeds) <= 300) >= 80
+  expect 25 <= plans.count(plan => plan.contains("related parents")) <= 75
+}
+
 // A change to the breeder could otherwise leave the tests above passing, with little to test.
 test "the random programs use the whole language, and most are small enough for the model" {
   var programs = "", plans = List<Text>(), refusals = ""

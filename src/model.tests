@@ -53,8 +53,10 @@ pub fn total(weights: Map<Plant, Nat>, is_counted: fn(Plant) -> Bool) -> Nat {
 
 // Returns the share of the plants that pass the test, such as "0", "3/4" or "1".
 pub fn share(weights: Map<Plant, Nat>, is_counted: fn(Plant) -> Bool) -> Text {
-  counted = total(weights, is_counted)
-  all = total(weights, _ => true)
+  in_lowest_terms(total(weights, is_counted), total(weights, _ => true))
+}
+
+fn in_lowest_terms(counted: Nat, all: Nat) -> Text {
   common = counted.gcd(all)
   "{divide(counted, common)}/{divide(all, common)}".trim_suffix("/1")
 }
@@ -72,6 +74,18 @@ pub fn Line.genotypes(self, gene: Int) -> Text {
   }
 
   shares.join(", ")
+}
+
+// The chance of fixed, plus half the chance of het.
+pub fn Line.frequency(self, gene: Int) -> Text {
+  two = Nat.from_u64(2)
+  het = total(@kept, plant => plant.copies(gene) == 1)
+  fixed = total(@kept, plant => plant.copies(gene) == 2)
+  in_lowest_terms(fixed.mul(two).add(het), total(@kept, _ => true).mul(two))
+}
+
+pub fn Line.varies_in(self, gene: Int) -> Bool {
+  Set.of(@kept.keys().map(plant => plant.copies(gene))).size > 1
 }
 
 pub data Percent { digits: Text, parts: Int, whole: Int }

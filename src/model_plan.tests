@@ -109,16 +109,10 @@ fn Plan.parent_plants(self, parent: Int, offspring: Int, season: Int) -> Int {
 }
 
 fn Plan.gives_one_seed_each(self, parent: Int, offspring: Int) -> Bool {
-  plants = @model.lines[parent].kept.keys()
   for later in @grown {
-    if later != offspring and not @model.lines[later].descends_from(@model.lines[offspring]) {
-      continue
-    }
-
+    if not @is_or_descends_from(later, offspring) { continue }
     for gene, ask in @model.lines[later].asks {
-      if ask != :nothing and plants.any(plant => plant.copies(gene) != plants[0].copies(gene)) {
-        return true
-      }
+      if ask != :nothing and @model.lines[parent].varies_in(gene) { return true }
     }
   }
 
@@ -203,7 +197,7 @@ fn Plan.line_table(self) -> Text {
       if @names(id).is_empty() { @label(id) } else { @names(id).join(" = ") },
       @harvest(id).with_commas(),
       @source(id),
-      @genes(@model.lines[id]),
+      @genes(id),
     ])
   }
 
@@ -233,10 +227,34 @@ fn Plan.source(self, id: Int) -> Text {
   }
 }
 
-fn Plan.genes(self, line: Line) -> Text {
+fn Plan.is_or_descends_from(self, id: Int, ancestor: Int) -> Bool {
+  id == ancestor or @model.lines[id].descends_from(@model.lines[ancestor])
+}
+
+// Tries each line against README.md's three conditions.
+fn Plan.is_from_related_parents(self, id: Int, gene: Int) -> Bool {
+  line = @model.lines[id]
+  match line.parents {
+    [mother, father] => @grown.any(common => {
+      @is_or_descends_from(mother, common)
+        and @is_or_descends_from(father, common)
+        and @model.lines[common].parents.any(parent => @model.lines[parent].varies_in(gene))
+        and not @grown.any(later => {
+          @is_or_descends_from(later, common) and @model.lines[later].asks[gene] != :nothing
+        })
+    })
+    [parent] => not line.is_doubled() and @is_from_related_parents(parent, gene)
+    else => false
+  }
+}
+
+fn Plan.genes(self, id: Int) -> Text {
+  line = @model.lines[id]
   var present = List<Text>()
   for gene, name in @model.genes {
-    if line.kept.any((plant, _) => plant.copies(gene) > 0) {
+    if @is_from_related_parents(id, gene) {
+      present.push("{name} frequency {line.frequency(gene)} (from related parents)")
+    } else if line.kept.any((plant, _) => plant.copies(gene) > 0) {
       present.push("{name} {line.genotypes(gene)}")
     }
   }
