@@ -259,6 +259,7 @@ const spaces = " \u{a0}\u{1680}\u{2000}\u{2001}\u{2002}\u{2003}\u{2004}\u{2005}\
   + "\u{2008}\u{2009}\u{200a}\u{202f}\u{205f}\u{3000}"
 
 test "no mix of spaces changes a plan, a mistake or its place" (seed: u64) with scenarios {
+  set_time_limit(5m)  // A rare program has many sowings of hundreds of millions of seeds.
   program = Breeder(seed, is_careless: true).program()
   var rng = random.new(seed)
   kinds = spaces.char_list()
