@@ -5,7 +5,8 @@ None.
 
 ## Rules that must always hold
 1. No cross is scheduled before both parents are available, and both are growing in that season.
-2. Inheritance fractions are exact.
+2. Inheritance fractions are exact. Every fraction in the table is true of any one plant grown by the
+   printed jobs.
 3. Selecting a gene combination that the parents can't produce is an error, and one that they can
    produce is never refused.
 4. Lines are shared when their ancestry and selections both match, and only then.
@@ -20,7 +21,9 @@ None.
    from donors that the plan had me keep in the season that they were cultured.
 10. No doubled plant is het.
 11. A program that was accepted before there were doubled haploids or closed seasons gives the same
-    plan, even if it uses `double`, `doubling`, `culture`, `closed` or `in` as a name.
+    plan, even if it uses `double`, `doubling`, `culture`, `closed` or `in` as a name. This yields
+    only to the entries for related parents. A program that's still accepted keeps its counts and
+    seasons.
 12. No job falls in a closed season.
 13. Whichever seasons are closed, I get all the plants that I wanted, as early as they can be had.
 
@@ -52,6 +55,8 @@ None.
   the plants of a generation that was bred from, so `Wild` does where `Wild then select A` was crossed.
 - A shared line goes by its first name. One with no name is numbered after the statement that first
   made it, as in `Rust:2` or `want:1`.
+- Parents count as related by README.md's three conditions alone, even where a selection for another
+  gene has the plan take one seed from each plant.
 - The confidence covers only the genes that are selected.
 - A line, and so a comment, ends at any of Unicode's line breaks, including a CR by itself.
 - Only the first mistake is reported, and then no plan is printed. A word that a `#` cuts short is

@@ -81,6 +81,24 @@ for any one plant, and not the share to expect among the wanted plants. For exam
 `want 100 plants of Compass x Wild then self 4 times` takes all 100 from one plant. They're usually
 all alike, though the table says 15/32 fixed, so they wouldn't do as a mapping population.
 
+## Related parents
+
+Two plants that may come from one plant tend to be alike, so the chances for their offspring can
+depend on which plants you pair. A cross has *related parents* for a gene when all of these hold for
+some line L:
+- Each parent is L, or is bred from L.
+- A parent or donor of L varies in the gene, among its kept plants.
+- The gene isn't selected in L, or in any grown line bred from L.
+
+**The table then doesn't say how many plants are het or fixed.** It gives only the gene's frequency,
+which is the chance of fixed plus half the chance of het. With `Kept = E x W then double then self`:
+
+    want:1     10  Kept x Kept     A frequency 1/2 (from related parents)
+
+So does any line that's bred from that cross by selfing alone. Doubling such a line, or crossing it
+with an unrelated one, gives the full chances again. No count depends on the missing chances, since
+nothing selects that gene.
+
 ## Doubled haploids
 
 A lab cultures pollen from donor plants, and sends back plantlets that each have one gamete's genes
@@ -144,10 +162,6 @@ These are proved for every pedigree:
 - **One seed from each.** Parents or donors give only one seed or plantlet each exactly when they vary
   in a gene that's selected in their offspring's line, or in any grown line that's bred from that.
 
-**It isn't proved that the plants in a cross are independent,** and both may come from one plant.
-Then the table of lines can be wrong about a gene that isn't selected in that cross or after it. It
-may even say 1/2 het where no plant can be. [REVIEWS.md](REVIEWS.md) has examples of this bug.
-
 The proofs begin once your program has been turned into generations, and end before the plan is
 printed. They cover the runs that finish, and don't rule out a crash. That a fraction was reduced
 without loss is checked on every run.
@@ -158,6 +172,9 @@ These are only tested:
   printing. Random programs use the whole language, with up to four genes. Their refusals and their
   whole printed plans are compared with those of a separate model, which also takes parents to be
   independent. It skips about one plan in six, for a sowing of over 5,000 seeds.
+- That every fraction in the table is true of any one plant, which needs a cross's parents to be
+  independent unless they're marked as related. Small plans are grown hundreds of times with random
+  gametes, which would miss an error of a few percent.
 - That each printed `Order` matches its `Plant` job, in its count and its season, and that just the
   closed seasons before the last job are listed.
 - That a `#` in a name is refused, and that the kind of space makes no difference. Random programs are

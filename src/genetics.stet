@@ -309,6 +309,15 @@ pub fn Ratio.share(self, requirement: Requirement) -> Fraction {
   Fraction(absent.add(het).add(fixed), @absent.add(@het).add(@fixed))
 }
 
+// Returns the chance of fixed plus half the chance of het. Unlike the ratio, it doesn't depend on
+// which plants were paired.
+pub fn Ratio.frequency(self) -> Fraction {
+  claim result.equals(2 * @parts(:fixed) + @parts(:het), 2 * @all_parts())
+
+  (without_gene, with_gene) = @gametes()
+  Fraction(with_gene, with_gene.add(without_gene))
+}
+
 fn Ratio.allowed(self, requirement: Requirement) -> (Nat, Nat, Nat) {
   (
     if requirement.allows(:absent) { @absent } else { nat(0) },

@@ -1,5 +1,5 @@
 // Works backward from the wanted plants to the seeds and plants that each generation needs.
-part plan_rules, risk_rules, sibling_rules
+part kinship, plan_rules, risk_rules, sibling_rules
 
 import ./conditions { Conditions }
 import ./design { Design }
@@ -17,6 +17,8 @@ pub data Plan {
   risky_sowings: Size,
   // The chance of falling short that each of those is allowed.
   risk: Fraction,
+  // For each gene and then each line, whether only the gene's frequency is known.
+  is_from_related_parents: List<List<Bool>>,
 }
 
 // In a doubled line, each sowing is a batch, and its seeds are plantlets.
@@ -162,7 +164,11 @@ pub fn make(design: Design) -> Plan {
     }
   }
 
-  plan = Plan { slots, work, risky_sowings, risk }
+  is_from_related_parents = List.filled_by(
+    design.pedigree.gene_count,
+    gene => lines_from_related_parents(gene, design.pedigree, selected_later),
+  )
+  plan = Plan { slots, work, risky_sowings, risk, is_from_related_parents }
   proof every_risky_sowing_is_counted(plan, design)
   proof every_use_is_set_aside(plan, design)
   plan

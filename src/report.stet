@@ -98,7 +98,11 @@ fn Report.genes(self, id: LineId) -> Text {
   var present = List<Text>()
   for gene, name in @design.genes {
     ratio = @design.pedigree.ratio(id, gene)
-    if not ratio.share(:carrier).is_zero() { present.push("{name} {ratio}") }
+    if @plan.is_from_related_parents[gene][id] {
+      present.push("{name} frequency {ratio.frequency()} (from related parents)")
+    } else if not ratio.share(:carrier).is_zero() {
+      present.push("{name} {ratio}")
+    }
   }
 
   if present.is_empty() { "none" } else { present.join("; ") }

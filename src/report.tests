@@ -92,3 +92,20 @@ test "a closed season is listed if it's before the last job, even if it puts not
   expect report_for("closed in season 7  closed in season 3  {statements}")
     == report_for(statements).replace("Season 5\n", "Season 3\n  Closed.\n\nSeason 5\n")
 }
+
+test "many families are each related within themselves, and not to each other" {
+  var statements = ""
+  for at in 0..130 {
+    statements.add("line W{at} has A  P{at} = Farm x W{at} then self 2 times  ")
+  }
+
+  for at in 0..130 {
+    for apart in [0, 1, 64] {
+      statements.add("want 1 plant of P{at} x P{(at + apart) % 130}  ")
+    }
+  }
+
+  related = report_for(statements).lines().filter(row => row.contains("related"))
+  expect related.size == 130
+  for at, row in related { expect row.contains(" P{at} x P{at} ") }
+}

@@ -87,3 +87,16 @@ awk 'BEGIN {
 }' > gaps.cross
 "$PROGRAM" gaps.cross > gaps.plan
 test "$(awk '$1 == "Season" { season = $2 } $1 == "Sow" { print season }' gaps.plan)" = 800060002
+
+# One line gathers 10,000 families. Only the second cross with each has related parents.
+awk -v founders="$founders" 'BEGIN {
+  print founders "  C0 = Farm"
+  for (family = 1; family <= 10000; family++) {
+    print "line W" family " has G  P" family " = Farm x W" family " then self 2 times"
+    print "C" family " = C" (family - 1) " x P" family " x P" family
+  }
+  print "want 1 plant of C10000"
+}' > families.cross
+"$PROGRAM" families.cross > families.plan
+test "$(grep -c 'related parents' families.plan)" = 10000
+test "$(grep -c '^C[0-9]* .*related parents' families.plan)" = 10000
