@@ -1166,3 +1166,78 @@ test "parents aren't related if their forebears were alike, or gave one seed eac
     expect run_command("", input: input) == CommandResult { stdout: plan }
   })
 }
+
+test "an unselected line isn't labelled after a statement that selects its generation"
+    with scenarios {
+  input = """
+    genes A
+    line E
+    line W has A
+    Resistant = E x W then self selecting fixed A
+    Pure = E x W then double then select A
+    want 2 plants of Resistant
+    want 5 plants of E x W then self
+    Back = (E x W then double) x E
+    want 1 plant of Back
+    """
+  plan = """
+    The whole plan succeeds with at least 95% confidence, over 2 sowings left to chance.
+    It assumes 100% germination, 20 seeds per crossed plant and 100 per selfed plant.
+    It assumes 70% doubling, 10 plantlets per donor plant and 2 seasons in culture.
+
+    Line         Seeds  From                 Genes of the plants kept
+    E                2  stock                none
+    W                1  stock                A fixed
+    Resistant:1      3  E x W                A het
+    want:1           5  Resistant:1 selfed   A 1/4 absent, 1/2 het, 1/4 fixed
+    Resistant       20  Resistant:1 selfed   A fixed
+    Back:1           4  Resistant:1 doubled  A 1/2 absent, 1/2 fixed
+    Back             1  Back:1 x E           A 1/2 absent, 1/2 het
+
+    Season 1
+      Sow 1 seed of E.
+      Sow 1 seed of W.
+      Cross E (1 plant) x W (1 plant). Harvest 3 seeds of Resistant:1.
+
+    Season 2
+      Sow 3 seeds of Resistant:1. Keep 3 plants: 1 for Back:1, 1 for Resistant, 1 for want:1.
+      Self Resistant:1 (1 plant). Harvest 5 seeds of want:1.
+      Self Resistant:1 (1 plant). Harvest 20 seeds of Resistant.
+      Culture Resistant:1 (1 plant). Order 4 plantlets of Back:1 for season 4.
+
+    Season 3
+      Sow 5 seeds of want:1.
+      Sow 20 seeds of Resistant. Select fixed A (1/4 qualify). Keep 2 plants.
+      Done: 2 plants of Resistant.
+      Done: 5 plants of want:1.
+
+    Season 4
+      Sow 1 seed of E.
+      Plant 4 plantlets of Back:1. Keep 1 plant.
+      Cross Back:1 (1 plant) x E (1 plant). Harvest 1 seed of Back.
+
+    Season 5
+      Sow 1 seed of Back.
+      Done: 1 plant of Back.
+
+    """
+  with_tool(() => {
+    expect run_command("", input: input) == CommandResult { stdout: plan }
+  })
+}
+
+test "nor is that statement blamed if the unselected line is too large" with scenarios {
+  input = """
+    genes A
+    line E
+    line W has A
+    germination 90%
+    Resistant = E x W then self selecting fixed A
+    Bulk = E x W then self
+    want 2000000000 plants of Bulk
+    """
+  with_tool(() => {
+    expect run_command("", input: input)
+      == refusal(1, "<stdin>:6:1: a generation of Bulk needs more than 1,000,000,000 plants")
+  })
+}
