@@ -3,7 +3,7 @@
 // Generated syntax trees would nearly all be refused, so the breeder looks at the model to choose
 // traits that some plant has, and ancestors to backcross to.
 import random
-import ./model { Ask, Founder, Model, Percent, Plant, Settings, Want, percent }
+import ./model { Ask, Founder, Model, Percent, Plant, Settings, percent }
 
 pub type Breeder {
   rng: random.Rng,
@@ -42,7 +42,7 @@ pub fn Breeder.of_one_family(seed: u64) -> Breeder {
   for _ in 0..4 + breeder.rng.below(6) { breeder.define_relative() }
   names = breeder.model.names.keys()
   for name in [names[names.size - 1], one_of(edit breeder.rng, names)] {
-    breeder.model.wants.push(Want { line: breeder.model.names[name], plants: 1 })
+    breeder.model.want(breeder.model.names[name], 1)
     breeder.statements.push("want 1 plant of {name}")
   }
 
@@ -113,13 +113,10 @@ pub fn Breeder.program(self) -> Text {
   lines.join("\n")
 }
 
-fn Breeder.name_statement(edit self) -> Text {
-  @model.statement = "L{@model.names.size}"
-  @model.statement
-}
+fn Breeder.next_name(self) -> Text { "L{@model.names.size}" }
 
 fn Breeder.declare_founder(edit self) {
-  name = @name_statement()
+  name = @next_name()
   founder = Founder { plant: @any_plant(), season: one_of(edit @rng, [1, 1, 2, 5]) }
   @model.declare(name, founder)
   var asks = List<Ask>()
@@ -145,15 +142,15 @@ fn Breeder.clause(edit self, words: Str, asks: [Ask]) -> Text {
 }
 
 fn Breeder.define(edit self) {
-  name = @name_statement()
+  name = @next_name()
   expression = @expression(2)
-  @model.names[name] = expression.line
+  @model.define(name, expression.line)
   @statements.push("{name} = {expression.text}  # then self")
 }
 
 fn Breeder.define_relative(edit self) {
   names = @model.names.keys()
-  name = @name_statement()
+  name = @next_name()
   mother = one_of(edit @rng, names.last_items(2))
   father = one_of(edit @rng, names.last_items(4))
   parent = @model.names[mother]
@@ -167,17 +164,16 @@ fn Breeder.define_relative(edit self) {
   }
 
   if @rng.below(8) == 0 { @narrow(edit expression) }
-  @model.names[name] = expression.line
+  @model.define(name, expression.line)
   @statements.push("{name} = {expression.text}")
 }
 
 // The same statement is sometimes written twice.
 fn Breeder.want(edit self) {
-  @model.statement = "want"
   expression = @expression(2)
   plants = one_of(edit @rng, [1, 1, 2, 3, 4, 25])
   for _ in 0..one_of(edit @rng, [1, 1, 1, 2]) {
-    @model.wants.push(Want { line: expression.line, plants })
+    @model.want(expression.line, plants)
     @statements.push("want {plants.with_noun("plant", "plants")} of {expression.text}")
   }
 }
@@ -185,15 +181,22 @@ fn Breeder.want(edit self) {
 // Left to chance, few programs double a line twice, or need it in several seasons. This adds a
 // statement that does.
 pub fn Breeder.want_many_batches(edit self) {
-  @model.statement = "want"
   var expression = @operand(0)
   for _ in 0..=@rng.below(2) { @double(edit expression) }
   doubled = expression.line
   @cross(edit expression, "then cross with", 0)
   expression.text.add(" then backcross to {@spell(doubled)}")
   @repeat(edit expression, doubled)
-  @model.wants.push(Want { line: expression.line, plants: 1 })
+  @model.want(expression.line, 1)
   @statements.push("want 1 plant of {expression.text}")
+}
+
+// Left to chance, few programs want the unselected form of a generation that they selected before.
+pub fn Breeder.want_every_line(edit self) {
+  for line in 0..@model.lines.size {
+    @model.want(line, 1)
+    @statements.push("want 1 plant of {@spell(line)}")
+  }
 }
 
 data Expression { text: Text, line: Int }

@@ -66,6 +66,26 @@ test "most families are small enough to grow, and many have related parents" {
   expect 25 <= plans.count(plan => plan.contains("related parents")) <= 75
 }
 
+test "a line that's numbered after a name is one of its ancestors" (seed: u64) {
+  var breeder = Breeder(seed)
+  breeder.want_every_line()
+  expected = expected_plan(breeder.model) else return
+  plan = compile(breeder.program())
+  rows = read_table(plan)
+  for name, _ in breeder.model.names {
+    var ancestry = Set.of([name])
+    for row in rows.reversed() {
+      if ancestry.has(row.label) {
+        ancestry.extend(row.parents)
+      } else {
+        expect not row.label.starts_with("{name}:")
+      }
+    }
+  }
+
+  expect plan == expected
+}
+
 // A change to the breeder could otherwise leave the tests above passing, with little to test.
 test "the random programs use the whole language, and most are small enough for the model" {
   var programs = "", plans = List<Text>(), refusals = ""

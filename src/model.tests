@@ -33,7 +33,6 @@ pub data Line {
   // The season in which a crossed or selfed line is harvested.
   made: Int?,
   ready: Int,
-  first_made_by: Text,
 }
 
 pub fn Line.history(self) -> Text { "({@ancestry} keeping {@asks})" }
@@ -114,8 +113,18 @@ pub data Model {
   lines: List<Line> = [],
   names: Map<Text, Int> = Map(),
   wants: List<Want> = [],
-  // The name of the statement that's being followed.
-  statement: Text = "",
+  // Each statement's name, and the line that it declares, defines or wants.
+  statements: List<(Text, Int)> = [],
+}
+
+pub fn Model.define(edit self, name: Str, line: Int) {
+  @names[name] = line
+  @statements.push((name, line))
+}
+
+pub fn Model.want(edit self, line: Int, plants: Int) {
+  @wants.push(Want { line, plants })
+  @statements.push(("want", line))
 }
 
 // All the plants of one of the line's forebears are plants of `other`, whatever selected them.
@@ -142,7 +151,7 @@ pub fn Model.traits(self, asks: [Ask]) -> List<Text> {
 pub fn Model.declare(edit self, name: Str, founder: Founder) {
   @founders[name] = founder
   seed = Map.of_pairs([(founder.plant, Nat.from_u64(1))])
-  @names[name] = @unselected(name, [], seed)
+  @define(name, @unselected(name, [], seed))
 }
 
 pub fn Model.cross(edit self, mother: Int, father: Int) -> Int {
@@ -195,7 +204,7 @@ pub fn Model.double(edit self, donor: Int) -> Int {
 
 // Returns none if no plant of the line qualifies.
 pub fn Model.select(edit self, from: Int, asks: [Ask]) -> Int? {
-  var line = Line { ..@lines[from], first_made_by: @statement }
+  var line = copy @lines[from]
   for gene, ask in asks {
     line.kept.retain((plant, _) => ask.copies.has(plant.copies(gene)))
     if line.kept.is_empty() { return none }
@@ -218,7 +227,6 @@ fn Model.unselected(edit self, ancestry: Str, parents: [Int], seed: Map<Plant, N
     kept: seed,
     made: none,
     ready: 1,
-    first_made_by: @statement,
   }
 
   if not parents.is_empty() and not line.is_doubled() {

@@ -179,13 +179,19 @@ fn Plan.names(self, id: Int) -> List<Text> {
   @model.names.keys().filter(name => @model.names[name] == id)
 }
 
+fn Plan.owner(self, id: Int) -> Text {
+  (name, _) = @model.statements.first_where(((_, line)) => @is_or_descends_from(line, id))
+    else panic("a grown line leads to a wanted one")
+  name
+}
+
 fn Plan.label(self, id: Int) -> Text {
   if @names(id) is [name, ..] { return name }
-  statement = @model.lines[id].first_made_by
+  statement = @owner(id)
   number = @grown.count(
     other => other <= id
       and @names(other).is_empty()
-      and @model.lines[other].first_made_by == statement
+      and @owner(other) == statement
   )
   "{statement}:{number}"
 }

@@ -1,7 +1,7 @@
 // Reads a plan's table of lines back from its text, as a breeder would.
 
 // `genes` has an entry for each gene that's listed, such as "1/2 absent, 1/2 het".
-pub data Row { label: Text, seeds: Int, genes: Map<Text, Text> }
+pub data Row { label: Text, seeds: Int, parents: List<Text>, genes: Map<Text, Text> }
 
 pub fn read_table(plan: Str) -> List<Row> {
   table_text = plan.split_text("\n\n").get(1) else panic("the table follows the summary")
@@ -10,7 +10,7 @@ pub fn read_table(plan: Str) -> List<Row> {
 
 fn read_row(line: Str) -> Row {
   cells = line.split_text("  ").map(cell => copy cell.trim()).filter(cell => not cell.is_empty())
-  [names, seeds, _, entries] = cells else panic("a row has four cells")
+  [names, seeds, source, entries] = cells else panic("a row has four cells")
   var genes = Map<Text, Text>()
   for entry in entries.split_text("; ") {
     if entry.cut(' ') is (gene, some(chances)) { genes[gene] = chances }
@@ -19,6 +19,11 @@ fn read_row(line: Str) -> Row {
   Row {
     label: names.cut(' ').0,
     seeds: seeds.replace(",", "").to_int() else panic("the seeds are a number"),
+    parents: match source.words().list() {
+      [mother, "x", father] => [mother, father]
+      [parent, "selfed" | "doubled"] => [parent]
+      else => []
+    },
     genes,
   }
 }
