@@ -22,10 +22,11 @@ None.
 10. No doubled plant is het.
 11. A program that was accepted before there were doubled haploids or closed seasons gives the same
     plan, even if it uses `double`, `doubling`, `culture`, `closed` or `in` as a name. This yields
-    only to the entries for related parents. A program that's still accepted keeps its counts and
-    seasons.
+    only to the entries for related parents and to rule 14's labels. A program that's still accepted
+    keeps its counts and seasons.
 12. No job falls in a closed season.
 13. Whichever seasons are closed, I get all the plants that I wanted, as early as they can be had.
+14. A line labelled like `Resistant:2` is an ancestor of Resistant.
 
 ## Other rules
 - `A x B` isn't the same line as `B x A`, since the mother gives the cytoplasm.
@@ -53,8 +54,10 @@ None.
   match, even where they'd keep the same plants, and nor do `A` and no selection.
 - In a backcross, the recurrent parent gives the pollen. It counts as an ancestor if it includes all
   the plants of a generation that was bred from, so `Wild` does where `Wild then select A` was crossed.
-- A shared line goes by its first name. One with no name is numbered after the statement that first
-  made it, as in `Rust:2` or `want:1`.
+- A line belongs to the first statement that declares, defines or wants either that very line,
+  selection included, or a line bred from it. A too-large mistake gives that statement's name and place.
+- A shared line goes by its first name. One with no name is labelled after the statement that it
+  belongs to, and numbered down the table, as in `Rust:2` or `want:1`.
 - Parents count as related by README.md's three conditions alone, even where a selection for another
   gene has the plan take one seed from each plant.
 - The confidence covers only the genes that are selected.

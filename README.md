@@ -175,6 +175,7 @@ These are only tested:
 - That every fraction in the table is true of any one plant, which needs a cross's parents to be
   independent unless they're marked as related. Small plans are grown hundreds of times with random
   gametes, which would miss an error of a few percent.
+- That a line labelled like `Resistant:2` is an ancestor of Resistant.
 - That each printed `Order` matches its `Plant` job, in its count and its season, and that just the
   closed seasons before the last job are listed.
 - That a `#` in a name is refused, and that the kind of space makes no difference. Random programs are

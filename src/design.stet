@@ -17,8 +17,9 @@ pub data Design {
   pedigree: Pedigree,
   wants: List<Want> = [],
   names: Map<Text, LineId> = Map(),
-  // For each line, the name of the statement that first made it.
-  first_made_by: List<Name> = [],
+  // The first statement that declares, defines or wants the line, or one that's bred from it.
+  // There's none for a line that was only a step towards a selection from the same generation.
+  belongs_to: Map<LineId, Name> = Map(),
 }
 
 pub fn expand(program: Program) -> Design {
@@ -30,23 +31,15 @@ pub fn expand(program: Program) -> Design {
 
   var design = Design { genes, conditions: program.conditions, pedigree: Pedigree(genes.size) }
   for statement in program.statements {
-    statement_name = match statement {
-      :founder(founder) => {
-        design.define(founder.name, design.founder_line(founder))
-        founder.name
-      }
-      :definition(name, expression) => {
-        design.define(name, design.evaluate(expression))
-        name
-      }
+    match statement {
+      :founder(founder) => design.define(founder.name, design.founder_line(founder))
+      :definition(name, expression) => design.define(name, design.evaluate(expression))
       :want(at, plants, expression) => {
         line = design.evaluate(expression)
         design.wants.push(Want { line, plants })
-        Name { text: "want", at }
+        design.assign(line, Name { text: "want", at })
       }
     }
-
-    design.first_made_by.grow_to(design.pedigree.lines.size, statement_name)
   }
 
   design
@@ -59,6 +52,17 @@ fn already_declared(name: Name) -> Mistake {
 fn Design.define(edit self, name: Name, line: LineId) {
   if @names.has(name.text) { fail already_declared(name) }
   @names[name.text] = line
+  @assign(line, name)
+}
+
+// Gives the line and its ancestors to the statement, unless an earlier one has them.
+fn Design.assign(edit self, line: LineId, statement: Name) {
+  var to_visit: List<LineId> = [line]
+  while to_visit.pop() is some(next) {
+    if @belongs_to.has(next) { continue }
+    @belongs_to[next] = statement
+    to_visit.append(@pedigree.lines[next].recipe.origin.parents())
+  }
 }
 
 fn Design.founder_line(edit self, founder: FounderDeclaration) -> LineId {

@@ -219,15 +219,7 @@ pub fn Model.select(edit self, from: Int, asks: [Ask]) -> Int? {
 // Finds the line's seasons by trying each in turn.
 fn Model.unselected(edit self, ancestry: Str, parents: [Int], seed: Map<Plant, Nat>) -> Int {
   asks = List.filled(@genes.size, Ask.nothing)
-  var line = Line {
-    ancestry,
-    parents,
-    asks,
-    seed,
-    kept: seed,
-    made: none,
-    ready: 1,
-  }
+  var line = Line { ancestry, parents, asks, seed, kept: seed, made: none, ready: 1 }
 
   if not parents.is_empty() and not line.is_doubled() {
     var season = 1

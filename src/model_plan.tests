@@ -188,11 +188,8 @@ fn Plan.owner(self, id: Int) -> Text {
 fn Plan.label(self, id: Int) -> Text {
   if @names(id) is [name, ..] { return name }
   statement = @owner(id)
-  number = @grown.count(
-    other => other <= id
-      and @names(other).is_empty()
-      and @owner(other) == statement
-  )
+  number =
+    @grown.count(other => other <= id and @names(other).is_empty() and @owner(other) == statement)
   "{statement}:{number}"
 }
 

@@ -12,7 +12,8 @@ pub fn write(design: Design, plan: Plan) -> Text {
 }
 
 // Returns a label for each line that's sown, with parents before their offspring. A line goes by
-// its first name, or else is numbered after the statement that made it. No name has a colon.
+// its first name, or else is numbered after the statement that it belongs to. No name has a
+// colon.
 fn label_lines(design: Design, plan: Plan) -> Map<LineId, Text> {
   var first_names = Map<LineId, Text>()
   for name, id in design.names {
@@ -25,7 +26,7 @@ fn label_lines(design: Design, plan: Plan) -> Map<LineId, Text> {
     if first_names.get(id) is some(name) {
       labels[id] = name
     } else {
-      statement = design.first_made_by[id].text
+      statement = design.belongs_to[id].text
       numbers.increment(statement)
       labels[id] = "{statement}:{numbers[statement]}"
     }
