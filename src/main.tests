@@ -2,7 +2,7 @@
 import random
 import server/scenarios { CommandResult, run_command, start_command }
 import ./breeder { Breeder }
-import ./helpers { hash_in_name }
+import ./helpers { hash_after_bracket, hash_in_name }
 
 const example: [u8] = embed "../examples/rust.cross"
 const example_plan: [u8] = embed "../examples/rust.plan"
@@ -126,6 +126,24 @@ test "a # that touches a name or a number is refused" with scenarios {
   })
 }
 
+test "a # that touches a closing bracket is refused" with scenarios {
+  numbered =
+    "genes A\nline E\nline W has A\nwant 2 plants of (E x W)#7 then self selecting fixed A\n"
+  commented = """
+    #Trial#2
+    genes A
+    confidence 90%# lower
+    line E
+    line W has A\t# was Wild#7
+    want 2 plants of (E x W)#the F1
+      then self selecting fixed A #7
+    """
+  with_tool(() => {
+    expect run_command("", input: numbered) == refusal(1, "<stdin>:4:25: {hash_after_bracket}")
+    expect run_command("", input: commented) == refusal(1, "<stdin>:6:25: {hash_after_bracket}")
+  })
+}
+
 test "any other # starts a comment, which may hold anything" with scenarios {
   input = """
     #Trial#2
@@ -133,7 +151,7 @@ test "any other # starts a comment, which may hold anything" with scenarios {
     confidence 90%# lower
     line E
     line W has A\t# was Wild#7
-    want 2 plants of (E x W)#the F1
+    want 2 plants of (E x W) #the F1
       then self selecting fixed A #7
     """
   plan = """
