@@ -1,6 +1,6 @@
 import unicode
 import ./breeder { Breeder }
-import ./helpers { hash_in_name }
+import ./helpers { hash_after_bracket, hash_in_name }
 import ./quantities { Percentage }
 
 fn mistake_in(text: Str) -> Text {
@@ -144,7 +144,7 @@ fn reading_of(text: Str) -> Reading {
   :accepted(parse(text) catch mistake { return :refused(mistake) })
 }
 
-test "a # anywhere in a program is refused if it cuts a word, and is otherwise a comment" (
+test "a # anywhere in a program is refused if it touches a word or a ), and is otherwise a comment" (
   seed: u64,
 ) {
   // The names then have every kind of character that a name can.
@@ -154,12 +154,13 @@ test "a # anywhere in a program is refused if it cuts a word, and is otherwise a
     after = program[at..]
     reading = reading_of("{before}#{after}")
     is_in_comment = before.split('\n').last() is some(line) and line.has('#')
-    follows_gap = before.chars.last() is none | some(' ' | '\n' | '(' | ')' | ',' | '=' | '%' | '×')
+    follows_gap = before.chars.last() is none | some(' ' | '\n' | '(' | ',' | '=' | '%' | '×')
     if is_in_comment or follows_gap {
       line_end = after.find_or_end('\n')
       expect reading == reading_of("{before} {" ".repeat(line_end)}{after[line_end..]}")
     } else {
-      expect reading == :refused(Mistake { at, message: hash_in_name })
+      message = if before.ends_with(")") { hash_after_bracket } else { hash_in_name }
+      expect reading == :refused(Mistake { at, message })
     }
   }
 }
@@ -167,6 +168,11 @@ test "a # anywhere in a program is refused if it cuts a word, and is otherwise a
 test "a # in a name doesn't hide a mistake in an earlier word" {
   expect mistake_in("lines Wild#7") == "0: 'lines' isn't a keyword, and no '=' follows it"
   expect mistake_in("confidence 9% confidence 8% F#1 = A") == "14: the confidence is already set"
+}
+
+test "a # after a ) is reported even if the ) is wrong, but not before an earlier mistake" {
+  expect mistake_in(each("line A)#7", "L = (A)#7", "L = Ax)#7")) == "7: {hash_after_bracket}"
+  expect mistake_in("lines )#7") == "0: 'lines' isn't a keyword, and no '=' follows it"
 }
 
 test "a step can be repeated from 1 to 100 times" {
