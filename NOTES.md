@@ -14,7 +14,7 @@ None.
    asked for.
 6. The plan never has me sow seed that it didn't have me harvest, or use plants that it didn't have
    me keep.
-7. A `#` that touches the end of a name never silently drops part of my program.
+7. A `#` that touches the end of a name, or a `)`, never silently drops part of my program.
 8. A program gives the same plan, or the same mistake at the same place, whichever kinds of space it's
    written with.
 9. Every plantlet is planted in the season that it arrives, and each batch is just what I ordered,
@@ -22,8 +22,8 @@ None.
 10. No doubled plant is het.
 11. A program that was accepted before there were doubled haploids or closed seasons gives the same
     plan, even if it uses `double`, `doubling`, `culture`, `closed` or `in` as a name. This yields
-    only to the entries for related parents and to rule 14's labels. A program that's still accepted
-    keeps its counts and seasons.
+    only to the entries for related parents, to rule 14's labels and to the refusal of `)#`. A program
+    that's still accepted keeps its counts and seasons.
 12. No job falls in a closed season.
 13. Whichever seasons are closed, I get all the plants that I wanted, as early as they can be had.
 14. A line labelled like `Resistant:2` is an ancestor of Resistant.
@@ -63,7 +63,7 @@ None.
 - The confidence covers only the genes that are selected.
 - A line, and so a comment, ends at any of Unicode's line breaks, including a CR by itself.
 - Only the first mistake is reported, and then no plan is printed. A word that a `#` cuts short is
-  reported at the `#`, even if it's wrong in another way too, as in `line x#7`.
+  reported at the `#`, even if it's wrong in another way too, as in `line x#7`. So is a stray `)#`.
 - After `but found`, a single character that's outside ASCII and isn't a letter has its code, even `×`.
 - A step is repeated up to 100 times, other counts go up to 10^18, a sowing that could fall short
   keeps up to a billion plants, and brackets nest up to about 1,000 deep. Beyond those it's an error.

@@ -54,8 +54,9 @@ Line breaks, tabs and all of Unicode's space separators, such as a no-break spac
 A zero-width space, a combining accent or an en dash is refused, and the message gives its code, as
 in `but found '–' (U+2013)`.
 
-`#` starts a comment, which may hold anything. But straight after a name, a keyword or a number it's
-a mistake, so `Wild#7` is refused. `Wild #7` is `Wild` and then a comment, so write `Wild-7`.
+`#` starts a comment, which may hold anything. But straight after a name, a keyword, a number or `)`
+it's a mistake, so `Wild#7` and `(E x W)#7` are refused. `Wild #7` is `Wild` and then a comment, so
+write `Wild-7`.
 
 An expression is a line or a cross, `Mother x Father`, and then any number of steps. Brackets group.
 
@@ -178,8 +179,8 @@ These are only tested:
 - That a line labelled like `Resistant:2` is an ancestor of Resistant.
 - That each printed `Order` matches its `Plant` job, in its count and its season, and that just the
   closed seasons before the last job are listed.
-- That a `#` in a name is refused, and that the kind of space makes no difference. Random programs are
-  tried with a `#` at every place, and with a mix of spaces.
+- That a `#` in a name or after `)` is refused, and that the kind of space makes no difference. Random
+  programs are tried with a `#` at every place, and with a mix of spaces.
 - Which plants each trait means, such as that `A` keeps both `het A` and `fixed A`. The proofs about
   fractions and selections take that as given.
 - That the whole plan succeeds with the confidence that you asked for. It follows from the last three

@@ -44,14 +44,19 @@ fn next_token(edit scanner: scan.Scanner) -> Text {
   "{symbol}"
 }
 
-// In `Wild#7`, the # is meant as part of the name, so a comment would silently drop the rest of the
-// line. `scanner` is just past the token.
+// In `Wild#7` or `(E x W)#7`, the # is meant to number a line, so a comment would silently drop
+// what follows. `scanner` is just past the token.
 fn refuse_hash_after(token: Str, scanner: scan.Scanner) {
-  if scanner.peek() == '#' and token.chars.all(is_word_char) {
-    fail Mistake {
-      at: scanner.offset(),
-      message: "a name can't hold '#'; put a space before it to start a comment",
-    }
+  if scanner.peek() != '#' { return }
+  problem = match token {
+    ")" => "'#' can't follow ')'"
+    _ if token.chars.all(is_word_char) => "a name can't hold '#'"
+    else => return
+  }
+
+  fail Mistake {
+    at: scanner.offset(),
+    message: "{problem}; put a space before it to start a comment",
   }
 }
 
