@@ -1259,3 +1259,17 @@ test "nor is that statement blamed if the unselected line is too large" with sce
       == refusal(1, "<stdin>:6:1: a generation of Bulk needs more than 1,000,000,000 plants")
   })
 }
+
+test "a confidence of 0.95% is refused, as a likely slip for 95%" with scenarios {
+  input = """
+    genes A
+    line E
+    line W has A
+    confidence 0.95%
+    want 1 plant of E x W then self selecting fixed A
+    """
+  with_tool(() => {
+    expect run_command("", input: input)
+      == refusal(1, "<stdin>:4:1: the confidence has to be at least 1% and below 100%")
+  })
+}
