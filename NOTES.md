@@ -22,8 +22,8 @@ None.
 10. No doubled plant is het.
 11. A program that was accepted before there were doubled haploids or closed seasons gives the same
     plan, even if it uses `double`, `doubling`, `culture`, `closed` or `in` as a name. This yields
-    only to the entries for related parents, to rule 14's labels and to the refusal of `)#`. A program
-    that's still accepted keeps its counts and seasons.
+    only to the entries for related parents, to rule 14's labels, and to the refusal of `)#` and of a
+    confidence below 1%. A program that's still accepted keeps its counts and seasons.
 12. No job falls in a closed season.
 13. Whichever seasons are closed, I get all the plants that I wanted, as early as they can be had.
 14. A line labelled like `Resistant:2` is an ancestor of Resistant.
@@ -61,6 +61,8 @@ None.
 - Parents count as related by README.md's three conditions alone, even where a selection for another
   gene has the plan take one seed from each plant.
 - The confidence covers only the genes that are selected.
+- A confidence that's out of range is refused at its statement, however large it is. One that isn't a
+  plain decimal, such as `-5%` or `.5%`, is refused at the number, like any other percentage.
 - A line, and so a comment, ends at any of Unicode's line breaks, including a CR by itself.
 - Only the first mistake is reported, and then no plan is printed. A word that a `#` cuts short is
   reported at the `#`, even if it's wrong in another way too, as in `line x#7`. So is a stray `)#`.

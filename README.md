@@ -37,7 +37,7 @@ Its plan ends with:
 | `line Wild has A, het B from season 2` | A line that you have seed of. The genes it `has` are fixed unless marked `het`, and the others are absent. `has` and `from season` are optional. |
 | `Name = EXPRESSION` | Names a line. Declare a line before you use it. |
 | `want 3 plants of EXPRESSION` | What the plan has to deliver. Write one or more. |
-| `confidence 95%` | The chance that the whole plan succeeds. Add `per sowing` to ask it of each sowing by itself. |
+| `confidence 95%` | The chance that the whole plan succeeds, which is at least 1% and below 100%. Add `per sowing` to ask it of each sowing by itself. |
 | `germination 100%` | The chance that a seed grows into a plant. |
 | `yield 20 seeds per crossed plant` | The seed that one plant gives, as either parent of a cross. |
 | `yield 100 seeds per selfed plant` | The seed that one plant gives by itself. |

@@ -42,6 +42,14 @@ pub fn Fraction.is_one(self) -> Bool {
   @numerator == @denominator
 }
 
+pub fn Fraction.is_below(self, other: Fraction) -> Bool {
+  claim result
+    == (@numerator.value() * other.denominator.value()
+      < other.numerator.value() * @denominator.value())
+
+  @numerator.mul(other.denominator).compare(other.numerator.mul(@denominator)) < 0
+}
+
 pub fn Fraction.times(self, other: Fraction) -> Fraction {
   claim result.equals(
     @numerator.value() * other.numerator.value(),

@@ -200,7 +200,7 @@ fn count_risky_sowings(design: Design, slots: [Slot]) -> Size {
 fn risk_per_sowing(conditions: Conditions, risky_sowings: Size) -> Fraction {
   claim is_share_of_risk(result, conditions, risky_sowings)
 
-  risk = conditions.confidence.fraction.complement() else panic("a percentage is at most 100")
+  risk = conditions.confidence.fraction.complement() else panic("a confidence is below 100%")
   match conditions.scope {
     :whole_plan if risky_sowings > 1 => risk.divided_by(risky_sowings)
     :whole_plan | :per_sowing => risk

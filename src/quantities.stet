@@ -23,19 +23,21 @@ pub fn Percentage.whole(percent: u8) -> Percentage {
   Percentage { digits: "{percent}", fraction: Fraction.of(percent, 100) }
 }
 
-// Reads a decimal number from 0 to 100, with any number of places.
+// Reads a decimal number of any size, with any number of places.
 pub fn Percentage.parse(digits: Str) -> Percentage? {
   (whole, after_point) = digits.cut('.')
   if whole.is_empty() or after_point == "" { return none }
   places = after_point else ""
   scaled = try Nat.parse_decimal("{whole}{places}", digits.size)
   scale = nat(10).pow(places.size).mul(nat(100))
-  if scaled.compare(scale) > 0 { return none }
   Percentage { digits, fraction: Fraction(scaled, scale) }
 }
+
+pub fn Percentage.is_over_100(self) -> Bool { Fraction.of(1, 1).is_below(@fraction) }
 
 test "a percentage is read exactly" {
   expect Percentage.parse("99.5")?.fraction == Fraction.of(199, 200)
   expect Percentage.parse("100.0")?.fraction == Fraction.of(1, 1)
-  expect Percentage.parse(each("100.01", "", ".5", "5.", "1.2.3", "-5", "1e1")) is none
+  expect Percentage.parse("100.01")?.fraction == Fraction.of(10_001, 10_000)
+  expect Percentage.parse(each("", ".5", "5.", "1.2.3", "-5", "1e1")) is none
 }

@@ -68,8 +68,8 @@ pub fn parse(text: Str) -> Program {
 fn parse_setting(edit reader: Reader, edit conditions: Conditions) -> Text? {
   at = reader.position()
   if reader.eat("confidence") {
-    conditions.confidence = Confidence.of(reader.percentage())
-      else fail Mistake { at, message: "the confidence has to be above 0% and below 100%" }
+    conditions.confidence = Confidence.of(reader.any_percentage())
+      else fail Mistake { at, message: "the confidence has to be at least 1% and below 100%" }
     if reader.eat("per") {
       reader.demand("sowing")
       conditions.scope = :per_sowing

@@ -128,8 +128,19 @@ pub fn Reader.count(edit self, most: Count = max_count) -> Count {
   fail @expected("a whole number from 1 to {most.with_commas()}")
 }
 
+const percentage_range = "a percentage from 0% to 100%"
+
 pub fn Reader.percentage(edit self) -> Percentage {
-  percentage = Percentage.parse(@peek()) else fail @expected("a percentage from 0% to 100%")
+  if Percentage.parse(@peek()) is some(next) and next.is_over_100() {
+    fail @expected(percentage_range)
+  }
+
+  @any_percentage()
+}
+
+// Like `percentage`, for a setting that has its own message for one that's over 100%.
+pub fn Reader.any_percentage(edit self) -> Percentage {
+  percentage = Percentage.parse(@peek()) else fail @expected(percentage_range)
   @demand(percentage.digits)
   @demand("%")
   percentage
