@@ -1273,3 +1273,43 @@ test "a confidence of 0.95% is refused, as a likely slip for 95%" with scenarios
       == refusal(1, "<stdin>:4:1: the confidence has to be at least 1% and below 100%")
   })
 }
+
+test "'per' may be defined straight after the confidence" with scenarios {
+  input = """
+    #Trial#2
+    genes A
+    line E
+    line W has A\t# was (Wild)#7
+    confidence 1%# the lowest
+    per = (E x W) #7
+      then self selecting fixed A
+    want 2 plants of per
+    """
+  plan = """
+    The whole plan succeeds with at least 1% confidence, over 1 sowing left to chance.
+    It assumes 100% germination, 20 seeds per crossed plant and 100 per selfed plant.
+
+    Line   Seeds  From          Genes of the plants kept
+    E          1  stock         none
+    W          1  stock         A fixed
+    per:1      1  E x W         A het
+    per        2  per:1 selfed  A fixed
+
+    Season 1
+      Sow 1 seed of E.
+      Sow 1 seed of W.
+      Cross E (1 plant) x W (1 plant). Harvest 1 seed of per:1.
+
+    Season 2
+      Sow 1 seed of per:1.
+      Self per:1 (1 plant). Harvest 2 seeds of per.
+
+    Season 3
+      Sow 2 seeds of per. Select fixed A (1/4 qualify).
+      Done: 2 plants of per.
+
+    """
+  with_tool(() => {
+    expect run_command("", input: input) == CommandResult { stdout: plan }
+  })
+}
