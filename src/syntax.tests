@@ -170,6 +170,22 @@ test "the words for closed seasons are still good names" {
   expect program.conditions.closed_seasons.keys() == [2]
 }
 
+// The words are the program's own, so one that's added to the language is tried too.
+test "any word that can name a line can be defined after any statement" (seed: u64) {
+  program = Breeder(seed).program()
+  names = Set.of(program.words().map(word => copy word))
+    .filter(word => mistake_in("line {word}") == "no mistake")
+  for statement in program.replace("\n  ", " ").lines() {
+    before = parse(statement)
+    for name in names {
+      after = parse("{statement}\n{name} = A")
+      expect after.statements.last() is some(:definition(defined, _)) and defined.text == name
+      expect after.statements.size == before.statements.size + 1
+      expect after.conditions == before.conditions
+    }
+  }
+}
+
 type Reading = accepted(Program) | refused(Mistake)
 
 fn reading_of(text: Str) -> Reading {
