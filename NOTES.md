@@ -44,7 +44,7 @@ None.
   this. So if only one batch's offspring are selected, varying donors give one plantlet each in the
   line's other batches too.
 - At the start of a statement, `doubling`, `culture` and `closed` are names if `=` follows, and
-  otherwise settings.
+  otherwise settings. Likewise, `per =` starts a definition even straight after the confidence.
 - A wanted line is grown in the first season that it can be. Lines that nothing wanted depends on
   aren't grown, but their mistakes are still errors.
 - Each use of a line has plants of its own, including the wanted plants and each side of `A x A`.

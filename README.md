@@ -48,7 +48,7 @@ Its plan ends with:
 
 The seven from `confidence` to `culture` are optional, and show their defaults. A name is a letter
 followed by letters, digits, `_`, `-` or `.`. It can't be a keyword such as `x` or `self`, though
-`double`, `doubling`, `culture`, `closed` and `in` are good names.
+`double`, `doubling`, `culture`, `closed`, `in` and `per` are good names.
 
 Line breaks, tabs and all of Unicode's space separators, such as a no-break space, are only spacing.
 A zero-width space, a combining accent or an en dash is refused, and the message gives its code, as

@@ -70,7 +70,7 @@ fn parse_setting(edit reader: Reader, edit conditions: Conditions) -> Text? {
   if reader.eat("confidence") {
     conditions.confidence = Confidence.of(reader.any_percentage())
       else fail Mistake { at, message: "the confidence has to be at least 1% and below 100%" }
-    if reader.eat("per") {
+    if reader.eat_unless_defined("per") {
       reader.demand("sowing")
       conditions.scope = :per_sowing
     }

@@ -70,7 +70,8 @@ pub fn Reader.eat(edit self, token: Str) -> Bool {
   true
 }
 
-// Like `eat`, for a word that starts a statement but isn't reserved. Before `=`, it's a name.
+// Like `eat`, for a word that isn't reserved, in a place where a statement could start. Before `=`,
+// it's a name.
 pub fn Reader.eat_unless_defined(edit self, word: Str) -> Bool {
   var ahead = copy @scanner
   next_token(edit ahead) == word and next_token(edit ahead) != "=" and @eat(word)
