@@ -162,6 +162,10 @@ These are proved for every pedigree:
   short is within its risk, given that line's fraction and the germination or the doubling.
 - **One seed from each.** Parents or donors give only one seed or plantlet each exactly when they vary
   in a gene that's selected in their offspring's line, or in any grown line that's bred from that.
+- **Related parents.** A gene is marked as from related parents exactly in the crosses that meet the
+  three conditions, and in the lines that are bred from them by selfing alone. A marked gene is never
+  selected in that line, or in a grown line that's bred from it. Its frequency is the chance of fixed
+  plus half the chance of het, as worked out under Fractions.
 
 The proofs begin once your program has been turned into generations, and end before the plan is
 printed. They cover the runs that finish, and don't rule out a crash. That a fraction was reduced

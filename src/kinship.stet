@@ -15,14 +15,34 @@ fn lines_from_related_parents(
   gene: Size,
   pedigree: Pedigree,
   selected_later: [Set<Size>],
+  slots: ProofOnly<List<Slot>>,
 ) -> List<Bool> {
-  families = oldest_families(gene, pedigree, selected_later)
-  var is_related = List.filled(pedigree.lines.size, false)
-  for some_families in families.chunks(families_per_pass) {
-    mark_crosses_within(some_families, pedigree, edit is_related)
+  proved require selected_later.size == pedigree.lines.size
+  proved require every id, genes in selected_later { are_selected_from(genes, id, pedigree, slots) }
+  claim marks_relatives(result, gene, pedigree, slots)
+
+  families = oldest_families(gene, pedigree, selected_later, slots)
+  var is_related = crosses_within(families, pedigree)
+  prove every id in 0..pedigree.lines.size {
+    every start in 0..pedigree.lines.size {
+      if starts_family(start, gene, pedigree, slots) and is_cross_within(id, start, pedigree) {
+        is_related[id]
+      }
+    }
+  } by {
+    an_oldest_family_has_the_cross(id, start, gene, pedigree, slots)
   }
 
   for id, line in pedigree.lines {
+    invariant is_related.size == pedigree.lines.size
+    invariant every done in 0..id {
+      is_related[done] == comes_from_relatives(done, gene, pedigree, slots)
+    }
+
+    invariant every later in id..is_related.size {
+      is_related[later] == has_related_parents(later, gene, pedigree, slots)
+    }
+
     if line.recipe.origin is :selfed(parent) { is_related[id] = is_related[parent] }
   }
 
@@ -30,9 +50,29 @@ fn lines_from_related_parents(
 }
 
 // Leaves out a line whose parent starts a family too, since that family includes its own.
-fn oldest_families(gene: Size, pedigree: Pedigree, selected_later: [Set<Size>]) -> List<LineId> {
+fn oldest_families(
+  gene: Size,
+  pedigree: Pedigree,
+  selected_later: [Set<Size>],
+  slots: ProofOnly<List<Slot>>,
+) -> List<LineId> {
+  proved require selected_later.size == pedigree.lines.size
+  proved require every id, genes in selected_later { are_selected_from(genes, id, pedigree, slots) }
+  claim every id: LineId {
+    result.has(id) == starts_oldest_family(id, gene, pedigree, slots)
+  }
+
   var starts_one = List<Bool>(), oldest = List<LineId>()
   for id, line in pedigree.lines {
+    invariant starts_one.size == id
+    invariant every done, starts in starts_one {
+      starts == starts_family(done, gene, pedigree, slots)
+    }
+
+    invariant every other: LineId {
+      oldest.has(other) == (other < id and starts_oldest_family(other, gene, pedigree, slots))
+    }
+
     parents = line.recipe.origin.parents()
     starts_one.push(
       parents.any(parent => pedigree.ratio(parent, gene).is_mixed())
@@ -44,19 +84,71 @@ fn oldest_families(gene: Size, pedigree: Pedigree, selected_later: [Set<Size>]) 
   oldest
 }
 
-// Marks each cross whose parents both belong to one of these families.
-fn mark_crosses_within(families: [LineId], pedigree: Pedigree, edit is_related: [Bool]) {
-  require families.size <= families_per_pass
+// Says of each line whether it's a cross whose parents both belong to one of these families.
+fn crosses_within(families: [LineId], pedigree: Pedigree) -> List<Bool> {
+  claim result.size == pedigree.lines.size
+  claim every id, is_within in result {
+    is_within == any start in families { is_cross_within(id, start, pedigree) }
+  }
+
+  var is_within = List.filled(pedigree.lines.size, false), done: Size = 0
+  while done < families.size {
+    invariant done <= families.size and is_within.size == pedigree.lines.size
+    invariant every id, is_marked in is_within {
+      is_marked == any start in families[..done] { is_cross_within(id, start, pedigree) }
+    }
+
+    end = min(done + families_per_pass, families.size)
+    mark_crosses_within(families[done..end], pedigree, edit is_within)
+    done = end
+  }
+
+  is_within
+}
+
+fn mark_crosses_within(families: [LineId], pedigree: Pedigree, edit is_within: [Bool]) {
+  require families.size <= families_per_pass, is_within.size == pedigree.lines.size
+  claim every id, is_marked in is_within {
+    is_marked
+      == ((old is_within)[id] or any start in families { is_cross_within(id, start, pedigree) })
+  }
 
   // Each line has a bit for each family that it belongs to.
   var belongs_to = List.filled(pedigree.lines.size, u64(0))
-  for bit, start in families { belongs_to[start] |= u64(1) << bit }
+  for bit, start in families {
+    invariant belongs_to.size == pedigree.lines.size
+    invariant every id, bits in belongs_to {
+      every k in 0..64 { has_bit(bits, k) == (k < bit and families[k] == id) }
+    }
+
+    belongs_to[start] |= u64(1) << bit
+  }
+
   first = families.min() else return
   for id in first..pedigree.lines.size {
+    invariant belongs_to.size == pedigree.lines.size
+    invariant every other, bits in belongs_to {
+      every k in 0..64 {
+        has_bit(bits, k)
+          == (k < families.size
+            and if other < id {
+              pedigree.traces_to(other, families[k])
+            } else {
+              families[k] == other
+            })
+      }
+    }
+
+    invariant every other, is_marked in is_within {
+      is_marked
+        == ((old is_within)[other]
+          or (other < id and any start in families { is_cross_within(other, start, pedigree) }))
+    }
+
     match pedigree.lines[id].recipe.origin {
       :founder(_) => {}
       :cross(mother, father) => {
-        if (belongs_to[mother] & belongs_to[father]) != 0 { is_related[id] = true }
+        if (belongs_to[mother] & belongs_to[father]) != 0 { is_within[id] = true }
         belongs_to[id] |= belongs_to[mother] | belongs_to[father]
       }
       :selfed(parent) | :doubled(parent) => belongs_to[id] |= belongs_to[parent]

@@ -1,5 +1,5 @@
 // Works backward from the wanted plants to the seeds and plants that each generation needs.
-part kinship, plan_rules, risk_rules, sibling_rules
+part kinship, kinship_rules, plan_rules, risk_rules, sibling_rules
 
 import ./conditions { Conditions }
 import ./design { Design }
@@ -108,6 +108,13 @@ pub fn make(design: Design) -> Plan {
     }
   }
 
+  claim if succeeds {
+    result.is_from_related_parents.size == design.pedigree.gene_count
+      and every gene, marks in result.is_from_related_parents {
+        marks_relatives(marks, gene, design.pedigree, result.slots)
+      }
+  }
+
   lines = design.pedigree.lines
   conditions = design.conditions
   slots = schedule.arrange(design.pedigree, design.wants, conditions)
@@ -164,9 +171,10 @@ pub fn make(design: Design) -> Plan {
     }
   }
 
+  slots_for_proofs: ProofOnly<List<Slot>> = proof_only(slots)
   is_from_related_parents = List.filled_by(
     design.pedigree.gene_count,
-    gene => lines_from_related_parents(gene, design.pedigree, selected_later),
+    gene => lines_from_related_parents(gene, design.pedigree, selected_later, slots_for_proofs),
   )
   plan = Plan { slots, work, risky_sowings, risk, is_from_related_parents }
   proof every_risky_sowing_is_counted(plan, design)
