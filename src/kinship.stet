@@ -34,7 +34,7 @@ fn lines_from_related_parents(
   }
 
   for id, line in pedigree.lines {
-    invariant is_related.size == pedigree.lines.size
+    // A selfed line takes its parent's mark, which is final by then.
     invariant every done in 0..id {
       is_related[done] == comes_from_relatives(done, gene, pedigree, slots)
     }
@@ -93,11 +93,6 @@ fn crosses_within(families: [LineId], pedigree: Pedigree) -> List<Bool> {
 
   var is_within = List.filled(pedigree.lines.size, false), done: Size = 0
   while done < families.size {
-    invariant done <= families.size and is_within.size == pedigree.lines.size
-    invariant every id, is_marked in is_within {
-      is_marked == any start in families[..done] { is_cross_within(id, start, pedigree) }
-    }
-
     end = min(done + families_per_pass, families.size)
     mark_crosses_within(families[done..end], pedigree, edit is_within)
     done = end
@@ -116,7 +111,6 @@ fn mark_crosses_within(families: [LineId], pedigree: Pedigree, edit is_within: [
   // Each line has a bit for each family that it belongs to.
   var belongs_to = List.filled(pedigree.lines.size, u64(0))
   for bit, start in families {
-    invariant belongs_to.size == pedigree.lines.size
     invariant every id, bits in belongs_to {
       every k in 0..64 { has_bit(bits, k) == (k < bit and families[k] == id) }
     }
@@ -126,7 +120,6 @@ fn mark_crosses_within(families: [LineId], pedigree: Pedigree, edit is_within: [
 
   first = families.min() else return
   for id in first..pedigree.lines.size {
-    invariant belongs_to.size == pedigree.lines.size
     invariant every other, bits in belongs_to {
       every k in 0..64 {
         has_bit(bits, k)

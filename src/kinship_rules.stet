@@ -159,6 +159,7 @@ proof fn crosses_reach_the_parents(id: LineId, start: LineId, parent: LineId, pe
   claim if is_cross_within(id, start, pedigree) { is_cross_within(id, parent, pedigree) }
 
   if pedigree.lines[id].recipe.origin is :cross(mother, father) {
+    // Both sides of the cross trace back through `start` to its parent.
     ancestry_reaches_the_parents(mother, start, parent, pedigree)
     ancestry_reaches_the_parents(father, start, parent, pedigree)
   }
