@@ -36,7 +36,8 @@ None.
   and its seed is stored without loss. Plants last one season, so a line is sown and selected again
   in each season that needs it.
 - A doubled line has one batch for each season that needs it, with donors of its own. A batch counts
-  as a sowing, so one that can't fall short takes no part of the risk.
+  as a sowing, so one that can't fall short takes no part of the risk. The plan gives no warning
+  that batches are different plants.
 - A batch may be in culture during a closed season, but the lab doesn't hold it any longer for that.
   So its own season and its donors' both have to be open, and so on back if the donors are doubled too.
   Otherwise the batch and its donors are put off together, and so is a cross that needs the batch.
@@ -54,6 +55,7 @@ None.
   match, even where they'd keep the same plants, and nor do `A` and no selection.
 - In a backcross, the recurrent parent gives the pollen. It counts as an ancestor if it includes all
   the plants of a generation that was bred from, so `Wild` does where `Wild then select A` was crossed.
+  But an unselected BC2 isn't an ancestor of a BC2's offspring if that was selected in both generations.
 - A line belongs to the first statement that declares, defines or wants either that very line,
   selection included, or a line bred from it. A too-large mistake gives that statement's name and place.
 - A shared line goes by its first name. One with no name is labelled after the statement that it
@@ -69,4 +71,5 @@ None.
 - After `but found`, a single character that's outside ASCII and isn't a letter has its code, even `×`.
 - A step is repeated up to 100 times, other counts go up to 10^18, a sowing that could fall short
   keeps up to a billion plants, and brackets nest up to about 1,000 deep. Beyond those it's an error.
-  A line's plantlets, over all its batches, are one count. The seasons that a plan reaches have no limit.
+  A line's plantlets, over all its batches, are one count. The seasons that a plan reaches have no limit,
+  and nor has the time that it takes to work out.

@@ -98,7 +98,7 @@ which is the chance of fixed plus half the chance of het. With `Kept = E x W the
 
 So does any line that's bred from that cross by selfing alone. Doubling such a line, or crossing it
 with an unrelated one, gives the full chances again. No count depends on the missing chances, since
-nothing selects that gene.
+nothing selects that gene in those lines or after them.
 
 ## Doubled haploids
 
@@ -179,7 +179,7 @@ These are only tested:
   independent. It skips about one plan in six, for a sowing of over 5,000 seeds.
 - That every fraction in the table is true of any one plant, which needs a cross's parents to be
   independent unless they're marked as related. Small plans are grown hundreds of times with random
-  gametes, which would miss an error of a few percent.
+  gametes, which shows up only large errors.
 - That a line labelled like `Resistant:2` is an ancestor of Resistant.
 - That each printed `Order` matches its `Plant` job, in its count and its season, and that just the
   closed seasons before the last job are listed.
@@ -194,8 +194,8 @@ These are only tested:
 
 A plan with 2,000 wanted lines and 50 genes takes about a second and 300 MB, and one with 40,000
 batches takes about as long. A sowing that could fall short may keep up to a billion plants, and
-then takes a few seconds at most to count. Crossing two selected populations again and again can
-double a fraction's length each time, which is slow after about 25 generations. Steps can follow
+one such sowing can take over ten seconds to count. Crossing two selected populations again and again
+can double a fraction's length each time, which is slow after about 25 generations. Steps can follow
 each other without limit, but selfing with three genes for 10,000 generations takes about 500 MB,
 and twice as many take four times that.
 

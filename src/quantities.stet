@@ -13,7 +13,7 @@ pub const max_times = 100
 pub type Times = Int where 1 <= it <= max_times
 
 // The most plants that a sowing can keep if it could fall short. The time to count its seeds grows
-// with the square root of its plants, and is a few seconds at most for this many.
+// with the square root of its plants, and can be over ten seconds for this many.
 pub const max_kept_by_chance = 1_000_000_000
 
 // `digits` is the number as it was written, such as 99.5.
