@@ -7,34 +7,40 @@ import ./helpers { hash_after_bracket, hash_in_name }
 const example: [u8] = embed "../examples/rust.cross"
 const example_plan: [u8] = embed "../examples/rust.plan"
 
-fn with_tool(scene: fn()) {
-  scenarios.run(main, autostart: false, () => {
-    scenarios.write_file("rust.cross", example)
-    scene()
-  })
+with scenarios
+
+// Runs the scene on a machine that has the tool, and no files.
+fn with_tool(scene: fn()) { scenarios.run(main, autostart: false, scene) }
+
+// Runs the tool with this program on its standard input.
+pub fn run_on(input: Str) -> CommandResult {
+  var outcome = CommandResult {}
+  with_tool(() => { outcome = run_command("", input: input) })
+  outcome
 }
 
-test "the example, from a file or from standard input" with scenarios {
+pub fn success(plan: Str) -> CommandResult { CommandResult { stdout: plan } }
+
+pub fn refusal(exit_code: u8, message: Str) -> CommandResult {
+  CommandResult { exit_code, stderr: "crossplan: {message}\n" }
+}
+
+test "the example, from a file or from standard input" {
   with_tool(() => {
-    expected = CommandResult { stdout: example_plan.utf8_lossy() }
+    scenarios.write_file("rust.cross", example)
+    expected = success(example_plan.utf8_lossy())
     expect run_command("rust.cross") == expected
     expect run_command("", input: example.utf8_lossy()) == expected
     expect run_command("-", input: example.utf8_lossy()) == expected
   })
 }
 
-test "a file from a Windows editor gives the same plan" with scenarios {
-  with_tool(() => {
-    input = byte_order_mark + example.utf8_lossy().replace("\n", "\r\n")
-    expect run_command("", input: input) == CommandResult { stdout: example_plan.utf8_lossy() }
-  })
+test "a file from a Windows editor gives the same plan" {
+  input = byte_order_mark + example.utf8_lossy().replace("\n", "\r\n")
+  expect run_on(input) == success(example_plan.utf8_lossy())
 }
 
-fn refusal(exit_code: u8, message: Str) -> CommandResult {
-  CommandResult { exit_code, stderr: "crossplan: {message}\n" }
-}
-
-test "a mistake gives its place, and no plan" with scenarios {
+test "a mistake gives its place, and no plan" {
   with_tool(() => {
     scenarios.write_file(
       "bad",
@@ -55,7 +61,7 @@ test "a mistake gives its place, and no plan" with scenarios {
   })
 }
 
-test "input that can't be read" with scenarios {
+test "input that can't be read" {
   with_tool(() => {
     expect run_command("x") == refusal(2, "\"x\": no such file or folder")
     scenarios.write_file("latin", [0xe9])
@@ -64,19 +70,18 @@ test "input that can't be read" with scenarios {
   })
 }
 
-test "a reader that goes away ends the tool with 141" with scenarios {
+test "a reader that goes away ends the tool with 141" {
   with_tool(() => {
+    scenarios.write_file("rust.cross", example)
     process = start_command("rust.cross")
     process.close_output()
     expect process.wait_for_exit(1m) == 141
   })
 }
 
-test "a comment ends at a carriage return" with scenarios {
-  with_tool(() => {
-    input = "line Farm\rline Wild\rwant 1 plant of Farm x Wild  # the F1\r  then self\r"
-    expect run_command("", input: input).stdout.contains("Self want:1")
-  })
+test "a comment ends at a carriage return" {
+  input = "line Farm\rline Wild\rwant 1 plant of Farm x Wild  # the F1\r  then self\r"
+  expect run_on(input).stdout.contains("Self want:1")
 }
 
 // These are all that Unicode lists as ending a line.
@@ -91,42 +96,33 @@ table LineBreak       | written: Str {
   paragraph_separator | "\u{2029}"
 }
 
-test "no mix of line breaks changes a plan" (breaks: [LineBreak; 16]) with scenarios {
+test "no mix of line breaks changes a plan" (breaks: [LineBreak; 16]) {
   var input = ""
   for at, line in example.utf8_lossy().lines() {
     input.add("{line}  # a note{breaks[at % breaks.size].written}")
   }
 
-  with_tool(() => {
-    expect run_command("", input: input) == CommandResult { stdout: example_plan.utf8_lossy() }
-  })
+  expect run_on(input) == success(example_plan.utf8_lossy())
 }
 
-test "each kind of line break counts as one line in a mistake's place" with scenarios {
+test "each kind of line break counts as one line in a mistake's place" {
   input = "line A  # ours\n\nwant 1 plant of B".replace("\n", each(LineBreak.all).written)
-  with_tool(() => {
-    expect run_command("", input: input)
-      == refusal(1, "<stdin>:3:17: no line called B is declared above")
-  })
+  expect run_on(input) == refusal(1, "<stdin>:3:17: no line called B is declared above")
 }
 
-test "a # that touches a name or a number is refused" with scenarios {
-  with_tool(() => {
-    input = """
-      genes A
-      line E
-      line Wild#7 has A
-      want 2 plants of E x Wild#7 then self selecting fixed A
-      """
-    expect run_command("", input: input) == refusal(1, "<stdin>:3:10: {hash_in_name}")
-    expect run_command(
-      "",
-      input: "line E\nline W from season 2# quarantine\nwant 1 plant of E x W\n",
-    ) == refusal(1, "<stdin>:2:21: {hash_in_name}")
-  })
+test "a # that touches a name or a number is refused" {
+  input = """
+    genes A
+    line E
+    line Wild#7 has A
+    want 2 plants of E x Wild#7 then self selecting fixed A
+    """
+  expect run_on(input) == refusal(1, "<stdin>:3:10: {hash_in_name}")
+  expect run_on("line E\nline W from season 2# quarantine\nwant 1 plant of E x W\n")
+    == refusal(1, "<stdin>:2:21: {hash_in_name}")
 }
 
-test "a # that touches a closing bracket is refused" with scenarios {
+test "a # that touches a closing bracket is refused" {
   numbered =
     "genes A\nline E\nline W has A\nwant 2 plants of (E x W)#7 then self selecting fixed A\n"
   commented = """
@@ -138,13 +134,11 @@ test "a # that touches a closing bracket is refused" with scenarios {
     want 2 plants of (E x W)#the F1
       then self selecting fixed A #7
     """
-  with_tool(() => {
-    expect run_command("", input: numbered) == refusal(1, "<stdin>:4:25: {hash_after_bracket}")
-    expect run_command("", input: commented) == refusal(1, "<stdin>:6:25: {hash_after_bracket}")
-  })
+  expect run_on(numbered) == refusal(1, "<stdin>:4:25: {hash_after_bracket}")
+  expect run_on(commented) == refusal(1, "<stdin>:6:25: {hash_after_bracket}")
 }
 
-test "any other # starts a comment, which may hold anything" with scenarios {
+test "any other # starts a comment, which may hold anything" {
   input = """
     #Trial#2
     genes A
@@ -178,12 +172,10 @@ test "any other # starts a comment, which may hold anything" with scenarios {
       Done: 2 plants of want:2.
 
     """
-  with_tool(() => {
-    expect run_command("", input: input) == CommandResult { stdout: plan }
-  })
+  expect run_on(input) == success(plan)
 }
 
-test "a count of times over 100 is refused, even in a line that nothing wants" with scenarios {
+test "a count of times over 100 is refused, even in a line that nothing wants" {
   unwanted = """
     genes A
     line E
@@ -193,15 +185,13 @@ test "a count of times over 100 is refused, even in a line that nothing wants" w
     """
   huge =
     "genes A, B, C\nline E\nline W has A, B, C\nwant 1 plant of E x W then self 1000000000 times"
-  with_tool(() => {
-    expect run_command("", input: unwanted)
-      == refusal(1, "<stdin>:4:36: expected a whole number from 1 to 100, but found '101'")
-    expect run_command("", input: huge)
-      == refusal(1, "<stdin>:4:33: expected a whole number from 1 to 100, but found '1000000000'")
-  })
+  expect run_on(unwanted)
+    == refusal(1, "<stdin>:4:36: expected a whole number from 1 to 100, but found '101'")
+  expect run_on(huge)
+    == refusal(1, "<stdin>:4:33: expected a whole number from 1 to 100, but found '1000000000'")
 }
 
-test "the limit of 100 is only on the times of one step" with scenarios {
+test "the limit of 100 is only on the times of one step" {
   input = """
     genes A
     line E
@@ -228,12 +218,10 @@ test "the limit of 100 is only on the times of one step" with scenarios {
       Done: 101 plants of Deep:1.
 
     """
-  with_tool(() => {
-    expect run_command("", input: input) == CommandResult { stdout: plan }
-  })
+  expect run_on(input) == success(plan)
 }
 
-test "text that's pasted from a document gives its plan" with scenarios {
+test "text that's pasted from a document gives its plan" {
   input = """
     genes\u{2003}A
     line\u{3000}E
@@ -260,41 +248,35 @@ test "text that's pasted from a document gives its plan" with scenarios {
       Done: 2 plants of want:1.
 
     """
-  with_tool(() => {
-    expect run_command("", input: input) == CommandResult { stdout: plan }
-  })
+  expect run_on(input) == success(plan)
 }
 
-test "a pasted dash is refused with its code" with scenarios {
-  with_tool(() => {
-    expect run_command("", input: "line E\nline\u{a0}CPI–71284\nwant 1 plant of E\n")
-      == refusal(1, "<stdin>:2:9: expected a statement, but found '–' (U+2013)")
-  })
+test "a pasted dash is refused with its code" {
+  expect run_on("line E\nline\u{a0}CPI–71284\nwant 1 plant of E\n")
+    == refusal(1, "<stdin>:2:9: expected a statement, but found '–' (U+2013)")
 }
 
 // These are all of Unicode's space separators.
 const spaces = " \u{a0}\u{1680}\u{2000}\u{2001}\u{2002}\u{2003}\u{2004}\u{2005}\u{2006}\u{2007}"
   + "\u{2008}\u{2009}\u{200a}\u{202f}\u{205f}\u{3000}"
 
-test "no mix of spaces changes a plan, a mistake or its place" (seed: u64) with scenarios {
+test "no mix of spaces changes a plan, a mistake or its place" (seed: u64) {
   set_time_limit(5m)  // A rare program has many sowings of hundreds of millions of seeds.
   program = Breeder(seed, is_careless: true).program()
   var rng = random.new(seed)
   kinds = spaces.char_list()
-  with_tool(() => {
-    for ending in ["", " line Wild #7 – ", " line Wild#7", " line CPI – 7", " want 1 plant of  "] {
-      plain = " {program}{ending}"
-      var pasted = ""
-      for c in plain.chars {
-        pasted.push_char(if c == ' ' { kinds[rng.below(kinds.size)] } else { c })
-      }
-
-      expect run_command("", input: pasted) == run_command("", input: plain)
+  for ending in ["", " line Wild #7 – ", " line Wild#7", " line CPI – 7", " want 1 plant of  "] {
+    plain = " {program}{ending}"
+    var pasted = ""
+    for c in plain.chars {
+      pasted.push_char(if c == ' ' { kinds[rng.below(kinds.size)] } else { c })
     }
-  })
+
+    expect run_on(pasted) == run_on(plain)
+  }
 }
 
-test "an invisible character that isn't a space is refused with its code" with scenarios {
+test "an invisible character that isn't a space is refused with its code" {
   (character, code) = each(
     ("\u{ad}", "00AD"),
     ("\u{301}", "0301"),
@@ -304,13 +286,11 @@ test "an invisible character that isn't a space is refused with its code" with s
     ("\u{feff}", "FEFF"),
   )
 
-  with_tool(() => {
-    expect run_command("", input: "line W{character} has A")
-      == refusal(1, "<stdin>:1:7: expected a statement, but found '{character}' (U+{code})")
-  })
+  expect run_on("line W{character} has A")
+    == refusal(1, "<stdin>:1:7: expected a statement, but found '{character}' (U+{code})")
 }
 
-test "doubled haploids fix three genes with about 350 plantlets" with scenarios {
+test "doubled haploids fix three genes with about 350 plantlets" {
   input = """
     genes A, B, C
     germination 90%
@@ -345,13 +325,10 @@ test "doubled haploids fix three genes with about 350 plantlets" with scenarios 
       Done: 20 plants of DH.
 
     """
-  with_tool(() => {
-    expect run_command("", input: input) == CommandResult { stdout: plan }
-  })
+  expect run_on(input) == success(plan)
 }
 
-test "each season that needs a doubled line has one batch, and its selfed seed is stored"
-    with scenarios {
+test "each season that needs a doubled line has one batch, and its selfed seed is stored" {
   input = """
     genes A, B
     line E
@@ -413,13 +390,10 @@ test "each season that needs a doubled line has one batch, and its selfed seed i
       Done: 1 plant of want:3.
 
     """
-  with_tool(() => {
-    expect run_command("", input: input) == CommandResult { stdout: plan }
-  })
+  expect run_on(input) == success(plan)
 }
 
-test "donors give one plantlet each only for the line that selects a gene that they vary in"
-    with scenarios {
+test "donors give one plantlet each only for the line that selects a gene that they vary in" {
   input = """
     genes A, B
     confidence 90% per sowing
@@ -463,12 +437,10 @@ test "donors give one plantlet each only for the line that selects a gene that t
       Done: 5 plants of want:2.
 
     """
-  with_tool(() => {
-    expect run_command("", input: input) == CommandResult { stdout: plan }
-  })
+  expect run_on(input) == success(plan)
 }
 
-test "a doubled line is shared, and can be doubled again" with scenarios {
+test "a doubled line is shared, and can be doubled again" {
   input = """
     genes A, B
     doubling 100%
@@ -522,12 +494,10 @@ test "a doubled line is shared, and can be doubled again" with scenarios {
       Done: 1 plant of Again.
 
     """
-  with_tool(() => {
-    expect run_command("", input: input) == CommandResult { stdout: plan }
-  })
+  expect run_on(input) == success(plan)
 }
 
-test "a doubled line and its donor can both be crossed back to" with scenarios {
+test "a doubled line and its donor can both be crossed back to" {
   input = """
     genes A, B
     germination 80%
@@ -586,13 +556,10 @@ test "a doubled line and its donor can both be crossed back to" with scenarios {
       Done: 1 plant of want:1.
 
     """
-  with_tool(() => {
-    expect run_command("", input: input) == CommandResult { stdout: plan }
-  })
+  expect run_on(input) == success(plan)
 }
 
-test "a plan with no batch says nothing of doubling, and may use its words as names"
-    with scenarios {
+test "a plan with no batch says nothing of doubling, and may use its words as names" {
   input = """
     genes A
     doubling 50%
@@ -628,22 +595,18 @@ test "a plan with no batch says nothing of doubling, and may use its words as na
       Done: 1 plant of culture.
 
     """
-  with_tool(() => {
-    expect run_command("", input: input) == CommandResult { stdout: plan }
-  })
+  expect run_on(input) == success(plan)
 }
 
-test "a het doubled haploid is refused, and so is a doubling of 0%" with scenarios {
+test "a het doubled haploid is refused, and so is a doubling of 0%" {
   het = "genes A\nline E\nline W has A\nwant 1 plant of E x W then double selecting het A\n"
-  with_tool(() => {
-    expect run_command("", input: het)
-      == refusal(1, "<stdin>:4:49: can't select het A: in these plants A is 1/2 absent, 1/2 fixed")
-    expect run_command("", input: "line E\ndoubling 0%\nwant 1 plant of E then double\n")
-      == refusal(1, "<stdin>:2:1: the doubling has to be above 0%")
-  })
+  expect run_on(het)
+    == refusal(1, "<stdin>:4:49: can't select het A: in these plants A is 1/2 absent, 1/2 fixed")
+  expect run_on("line E\ndoubling 0%\nwant 1 plant of E then double\n")
+    == refusal(1, "<stdin>:2:1: the doubling has to be above 0%")
 }
 
-test "a closed season puts off its work, and all that depends on it" with scenarios {
+test "a closed season puts off its work, and all that depends on it" {
   input = """
     genes Rph15
     line Compass
@@ -686,13 +649,10 @@ test "a closed season puts off its work, and all that depends on it" with scenar
       Done: 2 plants of Resistant.
 
     """
-  with_tool(() => {
-    expect run_command("", input: input) == CommandResult { stdout: plan }
-  })
+  expect run_on(input) == success(plan)
 }
 
-test "closed seasons may come in any order or twice, and those after the last job aren't listed"
-    with scenarios {
+test "closed seasons may come in any order or twice, and those after the last job aren't listed" {
   input = """
     closed in season 9
     closed in season 2
@@ -732,12 +692,10 @@ test "closed seasons may come in any order or twice, and those after the last jo
       Done: 30 plants of want:1.
 
     """
-  with_tool(() => {
-    expect run_command("", input: input) == CommandResult { stdout: plan }
-  })
+  expect run_on(input) == success(plan)
 }
 
-test "two uses that now fall in one season share a sowing" with scenarios {
+test "two uses that now fall in one season share a sowing" {
   input = """
     genes A, B
     line E
@@ -783,13 +741,10 @@ test "two uses that now fall in one season share a sowing" with scenarios {
       Done: 30 plants of want:1.
 
     """
-  with_tool(() => {
-    expect run_command("", input: input) == CommandResult { stdout: plan }
-  })
+  expect run_on(input) == success(plan)
 }
 
-test "a closed season is listed among seasons that have no work, and 'from season' doesn't move"
-    with scenarios {
+test "a closed season is listed among seasons that have no work, and 'from season' doesn't move" {
   input = """
     genes A
     germination 90%
@@ -832,12 +787,10 @@ test "a closed season is listed among seasons that have no work, and 'from seaso
       Done: 2 plants of want:2.
 
     """
-  with_tool(() => {
-    expect run_command("", input: input) == CommandResult { stdout: plan }
-  })
+  expect run_on(input) == success(plan)
 }
 
-test "a doubled line is planned around closed seasons" with scenarios {
+test "a doubled line is planned around closed seasons" {
   input = """
     genes A
     line E
@@ -883,12 +836,10 @@ test "a doubled line is planned around closed seasons" with scenarios {
       Done: 150 plants of want:1.
 
     """
-  with_tool(() => {
-    expect run_command("", input: input) == CommandResult { stdout: plan }
-  })
+  expect run_on(input) == success(plan)
 }
 
-test "'closed' and 'in' may be names in a program that closes a season" with scenarios {
+test "'closed' and 'in' may be names in a program that closes a season" {
   input = """
     line E
     line in
@@ -919,21 +870,17 @@ test "'closed' and 'in' may be names in a program that closes a season" with sce
       Done: 1 plant of closed.
 
     """
-  with_tool(() => {
-    expect run_command("", input: input) == CommandResult { stdout: plan }
-  })
+  expect run_on(input) == success(plan)
 }
 
-test "season 0 can't be closed" with scenarios {
-  with_tool(() => {
-    expect run_command("", input: "line E\nclosed in season 0\nwant 1 plant of E\n") == refusal(
-      1,
-      "<stdin>:2:18: expected a whole number from 1 to 1,000,000,000,000,000,000, but found '0'",
-    )
-  })
+test "season 0 can't be closed" {
+  expect run_on("line E\nclosed in season 0\nwant 1 plant of E\n") == refusal(
+    1,
+    "<stdin>:2:18: expected a whole number from 1 to 1,000,000,000,000,000,000, but found '0'",
+  )
 }
 
-test "a cross of two plants from one doubled plant gives only the frequency" with scenarios {
+test "a cross of two plants from one doubled plant gives only the frequency" {
   input = """
     genes A
     line E
@@ -976,12 +923,10 @@ test "a cross of two plants from one doubled plant gives only the frequency" wit
       Done: 10 plants of want:1.
 
     """
-  with_tool(() => {
-    expect run_command("", input: input) == CommandResult { stdout: plan }
-  })
+  expect run_on(input) == success(plan)
 }
 
-test "the frequency lasts through selfing, but not doubling or an unrelated cross" with scenarios {
+test "the frequency lasts through selfing, but not doubling or an unrelated cross" {
   input = """
     genes A
     line E
@@ -1062,13 +1007,10 @@ test "the frequency lasts through selfing, but not doubling or an unrelated cros
       Done: 1 plant of want:2.
 
     """
-  with_tool(() => {
-    expect run_command("", input: input) == CommandResult { stdout: plan }
-  })
+  expect run_on(input) == success(plan)
 }
 
-test "parents are related gene by gene, and a line that isn't grown selects nothing"
-    with scenarios {
+test "parents are related gene by gene, and a line that isn't grown selects nothing" {
   input = """
     genes A, B
     line E
@@ -1120,12 +1062,10 @@ test "parents are related gene by gene, and a line that isn't grown selects noth
       Done: 1 plant of Pure.
 
     """
-  with_tool(() => {
-    expect run_command("", input: input) == CommandResult { stdout: plan }
-  })
+  expect run_on(input) == success(plan)
 }
 
-test "parents aren't related if their forebears were alike, or gave one seed each" with scenarios {
+test "parents aren't related if their forebears were alike, or gave one seed each" {
   input = """
     genes A, B
     line E
@@ -1180,13 +1120,10 @@ test "parents aren't related if their forebears were alike, or gave one seed eac
       Done: 1 plant of want:3.
 
     """
-  with_tool(() => {
-    expect run_command("", input: input) == CommandResult { stdout: plan }
-  })
+  expect run_on(input) == success(plan)
 }
 
-test "an unselected line isn't labelled after a statement that selects its generation"
-    with scenarios {
+test "an unselected line isn't labelled after a statement that selects its generation" {
   input = """
     genes A
     line E
@@ -1239,12 +1176,10 @@ test "an unselected line isn't labelled after a statement that selects its gener
       Done: 1 plant of Back.
 
     """
-  with_tool(() => {
-    expect run_command("", input: input) == CommandResult { stdout: plan }
-  })
+  expect run_on(input) == success(plan)
 }
 
-test "nor is that statement blamed if the unselected line is too large" with scenarios {
+test "nor is that statement blamed if the unselected line is too large" {
   input = """
     genes A
     line E
@@ -1254,13 +1189,11 @@ test "nor is that statement blamed if the unselected line is too large" with sce
     Bulk = E x W then self
     want 2000000000 plants of Bulk
     """
-  with_tool(() => {
-    expect run_command("", input: input)
-      == refusal(1, "<stdin>:6:1: a generation of Bulk needs more than 1,000,000,000 plants")
-  })
+  expect run_on(input)
+    == refusal(1, "<stdin>:6:1: a generation of Bulk needs more than 1,000,000,000 plants")
 }
 
-test "a confidence of 0.95% is refused, as a likely slip for 95%" with scenarios {
+test "a confidence of 0.95% is refused, as a likely slip for 95%" {
   input = """
     genes A
     line E
@@ -1268,13 +1201,11 @@ test "a confidence of 0.95% is refused, as a likely slip for 95%" with scenarios
     confidence 0.95%
     want 1 plant of E x W then self selecting fixed A
     """
-  with_tool(() => {
-    expect run_command("", input: input)
-      == refusal(1, "<stdin>:4:1: the confidence has to be at least 1% and below 100%")
-  })
+  expect run_on(input)
+    == refusal(1, "<stdin>:4:1: the confidence has to be at least 1% and below 100%")
 }
 
-test "'per' may be defined straight after the confidence" with scenarios {
+test "'per' may be defined straight after the confidence" {
   input = """
     #Trial#2
     genes A
@@ -1309,7 +1240,5 @@ test "'per' may be defined straight after the confidence" with scenarios {
       Done: 2 plants of per.
 
     """
-  with_tool(() => {
-    expect run_command("", input: input) == CommandResult { stdout: plan }
-  })
+  expect run_on(input) == success(plan)
 }
