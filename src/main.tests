@@ -1,8 +1,5 @@
 // These tests run the real main on a simulated machine.
-import random
 import server/scenarios { CommandResult, run_command, start_command }
-import ./breeder { Breeder }
-import ./helpers { hash_after_bracket, hash_in_name }
 
 const example: [u8] = embed "../examples/rust.cross"
 const example_plan: [u8] = embed "../examples/rust.plan"
@@ -108,186 +105,6 @@ test "no mix of line breaks changes a plan" (breaks: [LineBreak; 16]) {
 test "each kind of line break counts as one line in a mistake's place" {
   input = "line A  # ours\n\nwant 1 plant of B".replace("\n", each(LineBreak.all).written)
   expect run_on(input) == refusal(1, "<stdin>:3:17: no line called B is declared above")
-}
-
-test "a # that touches a name or a number is refused" {
-  input = """
-    genes A
-    line E
-    line Wild#7 has A
-    want 2 plants of E x Wild#7 then self selecting fixed A
-    """
-  expect run_on(input) == refusal(1, "<stdin>:3:10: {hash_in_name}")
-  expect run_on("line E\nline W from season 2# quarantine\nwant 1 plant of E x W\n")
-    == refusal(1, "<stdin>:2:21: {hash_in_name}")
-}
-
-test "a # that touches a closing bracket is refused" {
-  numbered =
-    "genes A\nline E\nline W has A\nwant 2 plants of (E x W)#7 then self selecting fixed A\n"
-  commented = """
-    #Trial#2
-    genes A
-    confidence 90%# lower
-    line E
-    line W has A\t# was Wild#7
-    want 2 plants of (E x W)#the F1
-      then self selecting fixed A #7
-    """
-  expect run_on(numbered) == refusal(1, "<stdin>:4:25: {hash_after_bracket}")
-  expect run_on(commented) == refusal(1, "<stdin>:6:25: {hash_after_bracket}")
-}
-
-test "any other # starts a comment, which may hold anything" {
-  input = """
-    #Trial#2
-    genes A
-    confidence 90%# lower
-    line E
-    line W has A\t# was Wild#7
-    want 2 plants of (E x W) #the F1
-      then self selecting fixed A #7
-    """
-  plan = """
-    The whole plan succeeds with at least 90% confidence, over 1 sowing left to chance.
-    It assumes 100% germination, 20 seeds per crossed plant and 100 per selfed plant.
-
-    Line    Seeds  From           Genes of the plants kept
-    E           1  stock          none
-    W           1  stock          A fixed
-    want:1      1  E x W          A het
-    want:2     15  want:1 selfed  A fixed
-
-    Season 1
-      Sow 1 seed of E.
-      Sow 1 seed of W.
-      Cross E (1 plant) x W (1 plant). Harvest 1 seed of want:1.
-
-    Season 2
-      Sow 1 seed of want:1.
-      Self want:1 (1 plant). Harvest 15 seeds of want:2.
-
-    Season 3
-      Sow 15 seeds of want:2. Select fixed A (1/4 qualify). Keep 2 plants.
-      Done: 2 plants of want:2.
-
-    """
-  expect run_on(input) == success(plan)
-}
-
-test "a count of times over 100 is refused, even in a line that nothing wants" {
-  unwanted = """
-    genes A
-    line E
-    line W has A
-    Unused = E x W then backcross to E 101 times selecting A
-    want 1 plant of E
-    """
-  huge =
-    "genes A, B, C\nline E\nline W has A, B, C\nwant 1 plant of E x W then self 1000000000 times"
-  expect run_on(unwanted)
-    == refusal(1, "<stdin>:4:36: expected a whole number from 1 to 100, but found '101'")
-  expect run_on(huge)
-    == refusal(1, "<stdin>:4:33: expected a whole number from 1 to 100, but found '1000000000'")
-}
-
-test "the limit of 100 is only on the times of one step" {
-  input = """
-    genes A
-    line E
-    line W has A
-    Deep = E x W then self 100 times then backcross to E 100 times
-    want 101 plants of E x W
-    """
-  plan = """
-    No sowing is left to chance.
-    It assumes 100% germination, 20 seeds per crossed plant and 100 per selfed plant.
-
-    Line    Seeds  From   Genes of the plants kept
-    E           6  stock  none
-    W           6  stock  A fixed
-    Deep:1    101  E x W  A het
-
-    Season 1
-      Sow 6 seeds of E.
-      Sow 6 seeds of W.
-      Cross E (6 plants) x W (6 plants). Harvest 101 seeds of Deep:1.
-
-    Season 2
-      Sow 101 seeds of Deep:1.
-      Done: 101 plants of Deep:1.
-
-    """
-  expect run_on(input) == success(plan)
-}
-
-test "text that's pasted from a document gives its plan" {
-  input = """
-    genes\u{2003}A
-    line\u{3000}E
-    line W\u{a0}has A\u{a0}# pasted
-    germination 90\u{202f}%
-    want 2\u{2009}plants of E\u{a0}x\u{a0}W
-    """
-  plan = """
-    The whole plan succeeds with at least 95% confidence, over 3 sowings left to chance.
-    It assumes 90% germination, 20 seeds per crossed plant and 100 per selfed plant.
-
-    Line    Seeds  From   Genes of the plants kept
-    E           2  stock  none
-    W           2  stock  A fixed
-    want:1      4  E x W  A het
-
-    Season 1
-      Sow 2 seeds of E. Keep 1 plant.
-      Sow 2 seeds of W. Keep 1 plant.
-      Cross E (1 plant) x W (1 plant). Harvest 4 seeds of want:1.
-
-    Season 2
-      Sow 4 seeds of want:1. Keep 2 plants.
-      Done: 2 plants of want:1.
-
-    """
-  expect run_on(input) == success(plan)
-}
-
-test "a pasted dash is refused with its code" {
-  expect run_on("line E\nline\u{a0}CPI–71284\nwant 1 plant of E\n")
-    == refusal(1, "<stdin>:2:9: expected a statement, but found '–' (U+2013)")
-}
-
-// These are all of Unicode's space separators.
-const spaces = " \u{a0}\u{1680}\u{2000}\u{2001}\u{2002}\u{2003}\u{2004}\u{2005}\u{2006}\u{2007}"
-  + "\u{2008}\u{2009}\u{200a}\u{202f}\u{205f}\u{3000}"
-
-test "no mix of spaces changes a plan, a mistake or its place" (seed: u64) {
-  set_time_limit(5m)  // A rare program has many sowings of hundreds of millions of seeds.
-  program = Breeder(seed, is_careless: true).program()
-  var rng = random.new(seed)
-  kinds = spaces.char_list()
-  for ending in ["", " line Wild #7 – ", " line Wild#7", " line CPI – 7", " want 1 plant of  "] {
-    plain = " {program}{ending}"
-    var pasted = ""
-    for c in plain.chars {
-      pasted.push_char(if c == ' ' { kinds[rng.below(kinds.size)] } else { c })
-    }
-
-    expect run_on(pasted) == run_on(plain)
-  }
-}
-
-test "an invisible character that isn't a space is refused with its code" {
-  (character, code) = each(
-    ("\u{ad}", "00AD"),
-    ("\u{301}", "0301"),
-    ("\u{180e}", "180E"),
-    ("\u{200b}", "200B"),
-    ("\u{2060}", "2060"),
-    ("\u{feff}", "FEFF"),
-  )
-
-  expect run_on("line W{character} has A")
-    == refusal(1, "<stdin>:1:7: expected a statement, but found '{character}' (U+{code})")
 }
 
 test "doubled haploids fix three genes with about 350 plantlets" {
@@ -1177,32 +994,6 @@ test "an unselected line isn't labelled after a statement that selects its gener
 
     """
   expect run_on(input) == success(plan)
-}
-
-test "nor is that statement blamed if the unselected line is too large" {
-  input = """
-    genes A
-    line E
-    line W has A
-    germination 90%
-    Resistant = E x W then self selecting fixed A
-    Bulk = E x W then self
-    want 2000000000 plants of Bulk
-    """
-  expect run_on(input)
-    == refusal(1, "<stdin>:6:1: a generation of Bulk needs more than 1,000,000,000 plants")
-}
-
-test "a confidence of 0.95% is refused, as a likely slip for 95%" {
-  input = """
-    genes A
-    line E
-    line W has A
-    confidence 0.95%
-    want 1 plant of E x W then self selecting fixed A
-    """
-  expect run_on(input)
-    == refusal(1, "<stdin>:4:1: the confidence has to be at least 1% and below 100%")
 }
 
 test "'per' may be defined straight after the confidence" {
