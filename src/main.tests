@@ -8,7 +8,7 @@ const example_plan: [u8] = embed "../examples/rust.plan"
 with scenarios
 
 // Runs the scene on a machine that has the tool, and no files.
-fn with_tool(scene: fn()) { scenarios.run(main, autostart: false, scene) }
+pub fn with_tool(scene: fn()) { scenarios.run(main, autostart: false, scene) }
 
 // Runs the tool with this program on its standard input.
 pub fn run_on(input: Str) -> CommandResult {
@@ -62,6 +62,7 @@ test "a mistake gives its place, and no plan" {
 test "input that can't be read" {
   with_tool(() => {
     expect run_command("x") == refusal(2, "\"x\": no such file or folder")
+    expect run_command("missing.cross") == refusal(2, "\"missing.cross\": no such file or folder")
     scenarios.write_file("latin", [0xe9])
     expect run_command("latin") == refusal(2, "latin: the text isn't UTF-8")
     expect run_command("--help").stdout.contains("usage")

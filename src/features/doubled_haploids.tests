@@ -107,6 +107,49 @@ test "each season that needs a doubled line has one batch, and its selfed seed i
   expect run_on(input) == success(plan)
 }
 
+test "a doubled line's selfed seed comes from other plants than the wanted ones" {
+  input = """
+    genes A
+    line E
+    line W has A
+    D = E x W then double
+    want 150 plants of D
+    want 150 plants of D then self
+    """
+  plan = """
+    The whole plan succeeds with at least 95% confidence, over 1 sowing left to chance.
+    It assumes 100% germination, 20 seeds per crossed plant and 100 per selfed plant.
+    It assumes 70% doubling, 10 plantlets per donor plant and 2 seasons in culture.
+
+    Line    Seeds  From         Genes of the plants kept
+    E           2  stock        none
+    W           2  stock        A fixed
+    D:1        24  E x W        A het
+    D         234  D:1 doubled  A 1/2 absent, 1/2 fixed
+    want:1    150  D selfed     A 1/2 absent, 1/2 fixed
+
+    Season 1
+      Sow 2 seeds of E.
+      Sow 2 seeds of W.
+      Cross E (2 plants) x W (2 plants). Harvest 24 seeds of D:1.
+
+    Season 2
+      Sow 24 seeds of D:1.
+      Culture D:1 (24 plants). Order 234 plantlets of D for season 4.
+
+    Season 4
+      Plant 234 plantlets of D. Keep 152 plants: 150 wanted, 2 for want:1.
+      Self D (2 plants). Harvest 150 seeds of want:1.
+      Done: 150 plants of D.
+
+    Season 5
+      Sow 150 seeds of want:1.
+      Done: 150 plants of want:1.
+
+    """
+  expect run_on(input) == success(plan)
+}
+
 test "donors give one plantlet each only for the line that selects a gene that they vary in" {
   input = """
     genes A, B

@@ -1,4 +1,4 @@
-// The limits on counts and percentages, and which statement is blamed for passing one.
+// The limits on counts, and which statement is blamed for passing one.
 import server/scenarios
 import ../main { refusal, run_on, success }
 
@@ -64,14 +64,17 @@ test "an unselected line that's too large isn't blamed on a statement that selec
     == refusal(1, "<stdin>:6:1: a generation of Bulk needs more than 1,000,000,000 plants")
 }
 
-test "a confidence of 0.95% is refused, as a likely slip for 95%" {
+test "a doubled line's batches count together, and the statement that defines it is blamed" {
   input = """
-    genes A
     line E
-    line W has A
-    confidence 0.95%
-    want 1 plant of E x W then self selecting fixed A
+    line Late from season 9
+    doubling 100%
+    DH = E then double
+    want 1000000000000000000 plants of DH
+    want 1 plant of DH x Late
     """
-  expect run_on(input)
-    == refusal(1, "<stdin>:4:1: the confidence has to be at least 1% and below 100%")
+  expect run_on(input) == refusal(
+    1,
+    "<stdin>:4:1: a generation of DH needs more than 1,000,000,000,000,000,000 plantlets",
+  )
 }
