@@ -75,43 +75,6 @@ pub proof fn relatives_are_never_selected(
   }
 }
 
-proof fn selections_reach_back(
-  gene: Size,
-  id: LineId,
-  ancestor: LineId,
-  pedigree: Pedigree,
-  slots: [Slot],
-) {
-  require id < pedigree.lines.size, slots.size == pedigree.lines.size
-  claim if pedigree.traces_to(id, ancestor) and is_selected_from(gene, id, pedigree, slots) {
-    is_selected_from(gene, ancestor, pedigree, slots)
-  }
-
-  decreases id
-
-  prove every parent in pedigree.lines[id].recipe.origin.parents() {
-    if is_selected_from(gene, id, pedigree, slots) {
-      is_selected_from(gene, parent, pedigree, slots)
-    }
-  } by {
-    prove every later in 0..slots.size {
-      if pedigree.traces_to(later, id) { pedigree.traces_to(later, parent) }
-    } by {
-      ancestry_reaches_the_parents(later, id, parent, pedigree)
-    }
-  }
-
-  match pedigree.lines[id].recipe.origin {
-    :founder(_) => {}
-    :cross(mother, father) => {
-      selections_reach_back(gene, mother, ancestor, pedigree, slots)
-      selections_reach_back(gene, father, ancestor, pedigree, slots)
-    }
-    :selfed(parent) | :doubled(parent) =>
-      selections_reach_back(gene, parent, ancestor, pedigree, slots)
-  }
-}
-
 spec fn starts_oldest_family(id: Int, gene: Int, pedigree: Pedigree, slots: [Slot]) -> Bool {
   line = pedigree.lines.get(id) else return false
   starts_family(id, gene, pedigree, slots) and match line.recipe.origin {

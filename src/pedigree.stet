@@ -288,6 +288,28 @@ pub spec fn Pedigree.traces_to(self, id: Int, ancestor: Int) -> Bool {
   }
 }
 
+pub proof fn ancestry_reaches_the_parents(
+  later: Int,
+  id: LineId,
+  parent: LineId,
+  pedigree: Pedigree,
+) {
+  require 0 <= later < pedigree.lines.size, id < pedigree.lines.size
+  require pedigree.lines[id].recipe.origin.sides_taken_by(parent) > 0
+  claim if pedigree.traces_to(later, id) { pedigree.traces_to(later, parent) }
+  decreases later
+
+  match pedigree.lines[later].recipe.origin {
+    :founder(_) => {}
+    :cross(mother, father) => {
+      ancestry_reaches_the_parents(mother, id, parent, pedigree)
+      ancestry_reaches_the_parents(father, id, parent, pedigree)
+    }
+    :selfed(earlier) | :doubled(earlier) =>
+      ancestry_reaches_the_parents(earlier, id, parent, pedigree)
+  }
+}
+
 // Returns true if the line was bred from plants of `ancestor`, even if they were selected first.
 pub fn Pedigree.descends_from(self, id: LineId, ancestor: LineId) -> Bool {
   var to_visit = @lines[id].recipe.origin.parents(), seen = Set<LineId>()

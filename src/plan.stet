@@ -1,11 +1,17 @@
 // Works backward from the wanted plants to the seeds and plants that each generation needs.
-part kinship, kinship_rules, plan_rules, risk_rules, sibling_rules
+part kinship
+part kinship_rules
+part plan_rules
+part risk_rules
+part selected_later
+part selected_later_rules
+part sibling_rules
 
 import ./conditions { Conditions }
 import ./design { Design }
 import ./fraction { Fraction }
 import ./odds
-import ./pedigree { Line, LineId, Origin, Pedigree, Recipe, Season }
+import ./pedigree { Line, LineId, Origin, Pedigree, Recipe, Season, ancestry_reaches_the_parents }
 import ./quantities { Count, max_count, max_kept_by_chance }
 import ./schedule { Purpose, Slot }
 
@@ -212,67 +218,6 @@ fn risk_per_sowing(conditions: Conditions, risky_sowings: Size) -> Fraction {
   match conditions.scope {
     :whole_plan if risky_sowings > 1 => risk.divided_by(risky_sowings)
     :whole_plan | :per_sowing => risk
-  }
-}
-
-// Returns, for each line that's sown, the genes that are selected in it or in any descendant.
-fn genes_selected_from(pedigree: Pedigree, slots: [Slot]) -> List<Set<Size>> {
-  proved require slots.size == pedigree.lines.size
-  proved require every id in 0..slots.size { schedule.has_parents_sown(slots, pedigree, id) }
-  claim result.size == slots.size
-  claim every id, genes in result { are_selected_from(genes, id, pedigree, slots) }
-
-  var selected = List.filled(pedigree.lines.size, Set<Size>())
-  for id, line in reverse pedigree.lines {
-    invariant selected.size == slots.size
-    invariant every other, genes in selected {
-      every gene: Size {
-        if genes.has(gene) { is_selected_from(gene, other, pedigree, slots) }
-      }
-    }
-
-    invariant every done in id..slots.size {
-      slots[done].sowings.is_empty() or is_passed_back(selected, done, pedigree.lines[done].recipe)
-    }
-
-    if slots[id].sowings.is_empty() { continue }
-    proof selections_reach_the_parents(id, pedigree, slots)
-    pass_back(edit selected, id, line.recipe)
-  }
-
-  prove every id in 0..slots.size {
-    every later in 0..slots.size {
-      every gene: Size {
-        if pedigree.traces_to(later, id) and selects(later, gene, pedigree, slots) {
-          selected[id].has(gene)
-        }
-      }
-    }
-  } by {
-    selections_reach_every_ancestor(selected, gene, later, id, pedigree, slots)
-  }
-
-  selected
-}
-
-// Adds the line's own selection to its genes, and then all of its genes to its parents'.
-fn pass_back(edit selected: [Set<Size>], id: LineId, recipe: Recipe) {
-  claim every other, genes in selected {
-    is_line_or_parent = other == id or recipe.origin.sides_taken_by(other) > 0
-    every gene: Size {
-      is_passed = (old selected)[id].has(gene) or recipe.selects(gene)
-      genes.has(gene) == ((old selected)[other].has(gene) or (is_line_or_parent and is_passed))
-    }
-  }
-
-  selected[id].add_all(recipe.selected_genes())
-  match recipe.origin {
-    :founder(_) => {}
-    :cross(mother, father) => {
-      selected[mother].add_all(selected[id])
-      selected[father].add_all(selected[id])
-    }
-    :selfed(parent) | :doubled(parent) => selected[parent].add_all(selected[id])
   }
 }
 
