@@ -39,9 +39,9 @@ spec fn is_passed_back(selected: [Set<Size>], id: Int, recipe: Recipe) -> Bool {
 }
 
 proof fn selections_reach_the_parents(id: LineId, pedigree: Pedigree, slots: [Slot]) {
-  require id < slots.size, slots.size == pedigree.lines.size, not slots[id].sowings.is_empty()
+  require id < slots.size, slots.size == pedigree.lines.size
   claim every gene: Size {
-    if pedigree.lines[id].recipe.selects(gene) { is_selected_from(gene, id, pedigree, slots) }
+    if selects(id, gene, pedigree, slots) { is_selected_from(gene, id, pedigree, slots) }
   }
 
   claim every gene: Size, parent: LineId {
@@ -58,6 +58,7 @@ proof fn selections_reach_the_parents(id: LineId, pedigree: Pedigree, slots: [Sl
   }
 }
 
+// The same step, over any number of generations.
 proof fn selections_reach_back(
   gene: Size,
   id: LineId,
@@ -72,18 +73,7 @@ proof fn selections_reach_back(
 
   decreases id
 
-  prove every parent in pedigree.lines[id].recipe.origin.parents() {
-    if is_selected_from(gene, id, pedigree, slots) {
-      is_selected_from(gene, parent, pedigree, slots)
-    }
-  } by {
-    prove every later in 0..slots.size {
-      if pedigree.traces_to(later, id) { pedigree.traces_to(later, parent) }
-    } by {
-      ancestry_reaches_the_parents(later, id, parent, pedigree)
-    }
-  }
-
+  selections_reach_the_parents(id, pedigree, slots)
   match pedigree.lines[id].recipe.origin {
     :founder(_) => {}
     :cross(mother, father) => {
