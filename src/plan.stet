@@ -32,11 +32,12 @@ pub data Work {
   sowings: Map<Season, Sowing> = Map(),
   // The seeds of all the sowings.
   seeds: Int = 0,
-  // A crossed or selfed line's seed is all harvested at once, from these.
-  parents: Map<LineId, Parent> = Map(),
-  // A doubled line has these instead, by the season in which their batch arrives.
-  donors: Map<Season, Parent> = Map(),
+  parents: Parents = Map(),
 }
+
+// The plants that a line is made from, by their own line and the season in which they're used.
+// Seed is all harvested in one season, but each batch has donors of its own.
+pub type Parents = Map<(LineId, Season), Parent>
 
 pub data Sowing { seeds: Count, keep: Count, uses: List<Use> }
 
@@ -76,7 +77,7 @@ pub fn make(design: Design) -> Plan {
   claim if succeeds {
     every id, line in design.pedigree.lines {
       result.work[id].sowings.is_empty()
-        or result.work[id].can_be_harvested(line.recipe.origin, design.conditions)
+        or result.work[id].can_be_harvested(line.recipe.origin, result.slots[id], design.conditions)
     }
   }
 
@@ -110,7 +111,6 @@ pub fn make(design: Design) -> Plan {
   claim if succeeds {
     every id, line_work in result.work {
       marks_mixed_parents(line_work.parents, id, design.pedigree, result.slots)
-        and marks_mixed_donors(line_work.donors, id, design.pedigree, result.slots)
     }
   }
 
@@ -141,7 +141,7 @@ pub fn make(design: Design) -> Plan {
 
     invariant every done in id..lines.size {
       work[done].sowings.is_empty()
-        or work[done].can_be_harvested(lines[done].recipe.origin, conditions)
+        or work[done].can_be_harvested(lines[done].recipe.origin, slots[done], conditions)
     }
 
     invariant every done in id..lines.size {
@@ -150,7 +150,6 @@ pub fn make(design: Design) -> Plan {
 
     invariant every other, line_work in work {
       marks_mixed_parents(line_work.parents, other, design.pedigree, slots)
-        and marks_mixed_donors(line_work.donors, other, design.pedigree, slots)
     }
 
     if slots[id].sowings.is_empty() { continue }
@@ -158,18 +157,10 @@ pub fn make(design: Design) -> Plan {
     sowings = count_sowings(id, slots[id], work, chance, risk)
     prove meet_risk(sowings, line, conditions, risk)
     seeds = total(id, sowings.values().map(sowing => sowing.seeds))
-    parents = count_parents(design, id, seeds, selected_later[id])
-    donors = count_donors(design, id, sowings, selected_later[id])
-    proof later_selections_decide_mixing(
-      parents,
-      donors,
-      id,
-      selected_later[id],
-      design.pedigree,
-      slots,
-    )
+    parents = count_parents(design, id, slots[id], sowings, seeds, selected_later[id])
+    proof later_selections_decide_mixing(parents, id, selected_later[id], design.pedigree, slots)
     spec before = work
-    work[id] = Work { sowings, seeds, parents, donors }
+    work[id] = Work { sowings, seeds, parents }
     prove every done in id..lines.size {
       follows_slot(work[done].sowings, done, slots[done], work)
     } by {
@@ -242,29 +233,25 @@ fn count_sowings(
   for season, purposes in slot.sowings {
     invariant sowings.size + _rest.size() == slot.sowings.size
     invariant every done, _ in sowings { slot.sowings.has(done) and not _rest.has(done) }
-    invariant every done, sowing in sowings { sowing.serves(slot.sowings[done], id, work) }
+    invariant every done, sowing in sowings { sowing.serves(slot.sowings[done], id, done, work) }
 
-    uses = purposes.map(purpose => Use { purpose, plants: plants_for(id, purpose, work) })
+    uses = purposes.map(purpose => Use { purpose, plants: plants_for(id, purpose, season, work) })
     keep = total(id, uses.map(use => use.plants))
     if not odds.is_quick_to_count(keep, chance) { fail TooMany { line: id, limit: :plants } }
     seeds = odds.seeds_to_sow(keep, chance, risk) else fail TooMany { line: id, limit: :seeds }
     sowings[season] = Sowing { seeds, keep, uses }
-    prove sowings[season].serves(purposes, id, work)
+    prove sowings[season].serves(purposes, id, season, work)
   }
 
   sowings
 }
 
-fn plants_for(id: LineId, purpose: Purpose, work: [Work]) -> Count {
+fn plants_for(id: LineId, purpose: Purpose, season: Season, work: [Work]) -> Count {
   match purpose {
     :wanted(plants) => plants
-    :parent_of(offspring) => {
+    :parent_of(offspring) | :donor_of(offspring, _) => {
       if offspring <= id { panic("a line comes after its parents") }
-      work[offspring].parents[id].plants
-    }
-    :donor_of(offspring, arrival) => {
-      if offspring <= id { panic("a line comes after its donors") }
-      work[offspring].donors[arrival].plants
+      work[offspring].parents[(id, season)].plants
     }
   }
 }
@@ -282,57 +269,39 @@ fn total(id: LineId, counts: [Count]) -> Count {
   sum
 }
 
-// Returns no parents for a founder or a doubled line, which have no harvest.
+// `seeds` is the total of the line's sowings.
 fn count_parents(
   design: Design,
   id: LineId,
+  slot: Slot,
+  sowings: Map<Season, Sowing>,
   seeds: Count,
   selected_later: Set<Size>,
-) -> Map<LineId, Parent> {
-  claim design.pedigree.lines[id].recipe.origin is :doubled(_)
-    or every parent in design.pedigree.lines[id].recipe.origin.parents() {
-      result.get(parent) is some(needed)
-        and needed.just_gives(seeds, design.pedigree.lines[id].recipe.origin, design.conditions)
-    }
-
-  claim every parent, needed in result {
+) -> Parents {
+  claim Work { sowings, seeds, parents: result }.can_be_harvested(
+    design.pedigree.lines[id].recipe.origin,
+    slot,
+    design.conditions,
+  )
+  claim every (parent, _), needed in result {
     needed.is_mixed == varies_in_any(selected_later, parent, design.pedigree)
   }
 
   origin = design.pedigree.lines[id].recipe.origin
-  var parents = Map<LineId, Parent>()
-  if origin is :doubled(_) { return parents }
-  for parent in origin.parents() {
-    parents[parent] = count_plants(design, parent, origin, seeds, selected_later)
+  var parents: Parents = Map()
+  match origin {
+    :founder(_) => {}
+    :cross(_, _) | :selfed(_) => for parent in origin.parents() {
+      season = slot.harvest_season()
+      parents[(parent, season)] = count_plants(design, parent, origin, seeds, selected_later)
+    }
+    :doubled(donor) => for arrival, batch in sowings {
+      season = arrival - design.conditions.seasons_in_culture
+      parents[(donor, season)] = count_plants(design, donor, origin, batch.seeds, selected_later)
+    }
   }
 
   parents
-}
-
-// Returns no donors unless the line is doubled.
-fn count_donors(
-  design: Design,
-  id: LineId,
-  batches: Map<Season, Sowing>,
-  selected_later: Set<Size>,
-) -> Map<Season, Parent> {
-  claim if design.pedigree.is_doubled(id) {
-    give_each_batch(result, batches, design.pedigree.lines[id].recipe.origin, design.conditions)
-  }
-
-  claim every _, needed in result {
-    design.pedigree.lines[id].recipe.origin is :doubled(donor)
-      and needed.is_mixed == varies_in_any(selected_later, donor, design.pedigree)
-  }
-
-  origin = design.pedigree.lines[id].recipe.origin
-  var donors = Map<Season, Parent>()
-  :doubled(donor) = origin else return donors
-  for arrival, batch in batches {
-    donors[arrival] = count_plants(design, donor, origin, batch.seeds, selected_later)
-  }
-
-  donors
 }
 
 // A sowing count is only right if its seeds qualify independently. Siblings don't if their parent

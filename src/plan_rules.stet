@@ -42,8 +42,8 @@ spec fn Plan.has_parents_for(self, id: LineId, origin: Origin, conditions: Condi
 
   id < @work.size and id < @slots.size and every parent in origin.parents() {
     parent < @work.size
-      and @work[id].parents.get(parent) is some(needed)
       and @slots[id].made is some(made)
+      and @work[id].parent_in(parent, made) is some(needed)
       and @work[parent].sets_aside(
         needed.plants * origin.sides_taken_by(parent),
         :parent_of(id),
@@ -55,31 +55,29 @@ spec fn Plan.has_parents_for(self, id: LineId, origin: Origin, conditions: Condi
 // Each batch has its own donors set aside, `culture` seasons before it's planted.
 spec fn Plan.has_donors_for(self, id: LineId, donor: LineId, culture: Int) -> Bool {
   id < @work.size and donor < @work.size and every arrival, _ in @work[id].sowings {
-    @work[id].donors.get(arrival) is some(needed)
+    @work[id].parent_in(donor, arrival - culture) is some(needed)
       and @work[donor].sets_aside(needed.plants, :donor_of(id, arrival), arrival - culture)
   }
 }
 
+spec fn Work.parent_in(self, parent: LineId, season: Int) -> Parent? {
+  @parents.get((parent, try Season.of(season)))
+}
+
 // Each parent has just enough plants to give all of the line's seed, or one batch's plantlets.
-spec fn Work.can_be_harvested(self, origin: Origin, conditions: Conditions) -> Bool {
-  if origin is :doubled(_) {
-    return give_each_batch(@donors, @sowings, origin, conditions)
+spec fn Work.can_be_harvested(self, origin: Origin, slot: Slot, conditions: Conditions) -> Bool {
+  opaque
+  if origin is :doubled(donor) {
+    return every arrival, batch in @sowings {
+      @parent_in(donor, arrival - conditions.seasons_in_culture) is some(needed)
+        and needed.just_gives(batch.seeds, origin, conditions)
+    }
   }
 
   every parent in origin.parents() {
-    @parents.get(parent) is some(needed) and needed.just_gives(@seeds, origin, conditions)
-  }
-}
-
-spec fn give_each_batch(
-  donors: Map<Season, Parent>,
-  batches: Map<Season, Sowing>,
-  origin: Origin,
-  conditions: Conditions,
-) -> Bool {
-  opaque
-  every arrival, batch in batches {
-    donors.get(arrival) is some(needed) and needed.just_gives(batch.seeds, origin, conditions)
+    slot.made is some(made)
+      and @parent_in(parent, made) is some(needed)
+      and needed.just_gives(@seeds, origin, conditions)
   }
 }
 
@@ -107,23 +105,22 @@ spec fn follows_slot(sowings: Map<Season, Sowing>, id: LineId, slot: Slot, work:
   sowings.size == slot.sowings.size
     and (every season, _ in sowings { slot.sowings.has(season) })
     and every season, purposes in slot.sowings {
-      sowings.get(season) is some(sowing) and sowing.serves(purposes, id, work)
+      sowings.get(season) is some(sowing) and sowing.serves(purposes, id, season, work)
     }
 }
 
-spec fn Sowing.serves(self, purposes: [Purpose], id: LineId, work: [Work]) -> Bool {
+spec fn Sowing.serves(self, purposes: [Purpose], id: LineId, season: Season, work: [Work]) -> Bool {
   opaque
   @uses.size == purposes.size and every at, use in @uses {
-    use.purpose == purposes[at] and plants_asked(id, use.purpose, work) == use.plants
+    use.purpose == purposes[at] and plants_asked(id, use.purpose, season, work) == use.plants
   }
 }
 
-spec fn plants_asked(id: LineId, purpose: Purpose, work: [Work]) -> Count? {
+spec fn plants_asked(id: LineId, purpose: Purpose, season: Season, work: [Work]) -> Count? {
   match purpose {
     :wanted(plants) => plants
-    :parent_of(offspring) if id < offspring < work.size => work[offspring].parents.get(id)?.plants
-    :donor_of(offspring, arrival) if id < offspring < work.size =>
-      work[offspring].donors.get(arrival)?.plants
+    :parent_of(offspring) | :donor_of(offspring, _) if id < offspring < work.size =>
+      work[offspring].parent_in(id, season)?.plants
     :parent_of(_) | :donor_of(_, _) => none
   }
 }
@@ -132,7 +129,7 @@ spec fn has_every_use(id: LineId, slot: Slot, work: [Work]) -> Bool {
   id < work.size and every purpose: Purpose, season: Season {
     times = slot.times_grown_for(purpose, season)
     times == 0
-      or (plants_asked(id, purpose, work) is some(plants)
+      or (plants_asked(id, purpose, season, work) is some(plants)
         and work[id].sets_aside(plants * times, purpose, season))
   }
 }
@@ -157,11 +154,11 @@ proof fn purposes_become_uses(id: LineId, slot: Slot, work: [Work]) {
   prove every purpose: Purpose, season: Season {
     times = slot.times_grown_for(purpose, season)
     times == 0
-      or (plants_asked(id, purpose, work) is some(plants)
+      or (plants_asked(id, purpose, season, work) is some(plants)
         and work[id].sets_aside(plants * times, purpose, season))
   } by {
     if slot.sowings.get(season) is some(purposes)
-        and plants_asked(id, purpose, work) is some(plants) {
+        and plants_asked(id, purpose, season, work) is some(plants) {
       equal_uses_add_up(work[id].sowings[season].uses, purposes, purpose, plants)
     }
   }

@@ -2,7 +2,7 @@
 import unicode
 import ./design { Design }
 import ./pedigree { LineId, Season }
-import ./plan { Parent, Plan, Sowing, Use }
+import ./plan { Plan, Sowing, Use }
 
 type Report { design: read Design, plan: read Plan, labels: Map<LineId, Text> }
 
@@ -188,29 +188,27 @@ fn Report.breeding_jobs(self, id: LineId) -> List<(Season, Text)> {
   match @design.pedigree.lines[id].recipe.origin {
     :founder(_) => []
     :cross(mother, father) => {
-      sides = [mother, father].map(parent => @parent_text(parent, work.parents[parent], "seed"))
-      [(slot.harvest_season(), "Cross {sides.join(" x ")}. {harvest}")]
+      season = slot.harvest_season()
+      sides = [mother, father].map(parent => @parent_text(parent, id, season, "seed"))
+      [(season, "Cross {sides.join(" x ")}. {harvest}")]
     }
-    :selfed(parent) => [
-      (
-        slot.harvest_season(),
-        "Self {@parent_text(parent, work.parents[parent], "seed")}. {harvest}",
-      ),
-    ]
+    :selfed(parent) => {
+      season = slot.harvest_season()
+      [(season, "Self {@parent_text(parent, id, season, "seed")}. {harvest}")]
+    }
     :doubled(donor) => work.sowings.keys().map(arrival => @culture_job(donor, id, arrival))
   }
 }
 
 fn Report.culture_job(self, donor: LineId, id: LineId, arrival: Season) -> (Season, Text) {
-  donors = @parent_text(donor, @plan.work[id].donors[arrival], "plantlet")
+  season = arrival - @design.conditions.seasons_in_culture
+  donors = @parent_text(donor, id, season, "plantlet")
   plantlets = counted(@plan.work[id].sowings[arrival].seeds, "plantlet")
-  (
-    arrival - @design.conditions.seasons_in_culture,
-    "Culture {donors}. Order {plantlets} of {@labels[id]} for season {arrival}.",
-  )
+  (season, "Culture {donors}. Order {plantlets} of {@labels[id]} for season {arrival}.")
 }
 
-fn Report.parent_text(self, parent: LineId, needed: Parent, noun: Str) -> Text {
+fn Report.parent_text(self, parent: LineId, offspring: LineId, season: Season, noun: Str) -> Text {
+  needed = @plan.work[offspring].parents[(parent, season)]
   note: Text = if needed.is_mixed and needed.plants > 1 { ", one {noun} from each" } else { "" }
   "{@labels[parent]} ({counted(needed.plants, "plant")}{note})"
 }

@@ -1,35 +1,14 @@
 // When a parent has to give only one seed from each plant, so that seeds qualify independently.
 part of plan
 
-// A parent is marked as mixed just when it varies in a gene that's selected in line `id` or later.
-spec fn marks_mixed_parents(
-  parents: Map<LineId, Parent>,
-  id: Int,
-  pedigree: Pedigree,
-  slots: [Slot],
-) -> Bool {
+// A parent or donor is marked as mixed just when it varies in a gene that's selected in line `id`
+// or later.
+spec fn marks_mixed_parents(parents: Parents, id: Int, pedigree: Pedigree, slots: [Slot]) -> Bool {
   opaque
-  every parent, needed in parents {
+  every (parent, _), needed in parents {
     needed.is_mixed == any gene: Size {
       is_selected_from(gene, id, pedigree, slots) and varies_in(gene, parent, pedigree)
     }
-  }
-}
-
-// The same goes for the donors of each of the line's batches.
-spec fn marks_mixed_donors(
-  donors: Map<Season, Parent>,
-  id: Int,
-  pedigree: Pedigree,
-  slots: [Slot],
-) -> Bool {
-  opaque
-  every _, needed in donors {
-    pedigree.lines.get(id) is some(line)
-      and line.recipe.origin is :doubled(donor)
-      and needed.is_mixed == any gene: Size {
-        is_selected_from(gene, id, pedigree, slots) and varies_in(gene, donor, pedigree)
-      }
   }
 }
 
@@ -43,23 +22,16 @@ spec fn varies_in_any(genes: Set<Size>, id: Int, family: Pedigree) -> Bool {
 }
 
 proof fn later_selections_decide_mixing(
-  parents: Map<LineId, Parent>,
-  donors: Map<Season, Parent>,
+  parents: Parents,
   id: LineId,
   genes: Set<Size>,
   pedigree: Pedigree,
   slots: [Slot],
 ) {
   require id < pedigree.lines.size, are_selected_from(genes, id, pedigree, slots)
-  require every parent, needed in parents {
+  require every (parent, _), needed in parents {
     needed.is_mixed == varies_in_any(genes, parent, pedigree)
   }
 
-  require every _, needed in donors {
-    pedigree.lines[id].recipe.origin is :doubled(donor)
-      and needed.is_mixed == varies_in_any(genes, donor, pedigree)
-  }
-
   claim marks_mixed_parents(parents, id, pedigree, slots)
-  claim marks_mixed_donors(donors, id, pedigree, slots)
 }
