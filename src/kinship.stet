@@ -9,6 +9,24 @@ part of plan
 // be slow in a plan that has thousands.
 const families_per_pass = 64
 
+// Returns a list of marks for each gene. The search reads only `selected_later`, but its claims are
+// about the grown lines that those genes were found in, so `slots` is passed for the proofs alone.
+fn find_relatives(
+  pedigree: Pedigree,
+  selected_later: [Set<Size>],
+  slots: ProofOnly<List<Slot>>,
+) -> List<List<Bool>> {
+  proved require selected_later.size == pedigree.lines.size
+  proved require every id, genes in selected_later { are_selected_from(genes, id, pedigree, slots) }
+  claim result.size == pedigree.gene_count
+  claim every gene, marks in result { marks_relatives(marks, gene, pedigree, slots) }
+
+  List.filled_by(
+    pedigree.gene_count,
+    gene => lines_from_related_parents(gene, pedigree, selected_later, slots),
+  )
+}
+
 // Says of each line whether it's a cross of parents that are related for the gene, or is bred from
 // one by selfing alone.
 fn lines_from_related_parents(

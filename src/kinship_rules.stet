@@ -2,6 +2,13 @@
 // them.
 part of plan
 
+spec fn Plan.marks_all_relatives(self, design: Design) -> Bool {
+  @is_from_related_parents.size == design.pedigree.gene_count
+    and every gene, marks in @is_from_related_parents {
+      marks_relatives(marks, gene, design.pedigree, @slots)
+    }
+}
+
 // A parent or donor of the line varies in the gene, which isn't selected in the line or later.
 spec fn starts_family(id: Int, gene: Int, pedigree: Pedigree, slots: [Slot]) -> Bool {
   line = pedigree.lines.get(id) else return false

@@ -60,123 +60,108 @@ pub fn make(design: Design) -> Plan {
     result.slots == schedule.arrange(design.pedigree, design.wants, design.conditions)
   }
 
-  claim if succeeds { result.work.size == design.pedigree.lines.size }
-  claim if succeeds {
-    every line_work in result.work { line_work.adds_up() }
-  }
-
-  // Nothing is sown before there's seed of it, or in a closed season.
-  claim if succeeds {
-    every id, line_work in result.work {
-      every season, _ in line_work.sowings {
-        season >= result.slots[id].ready and schedule.is_open(season, design.conditions)
-      }
-    }
-  }
-
-  claim if succeeds {
-    every id, line in design.pedigree.lines {
-      result.work[id].sowings.is_empty()
-        or result.work[id].can_be_harvested(line.recipe.origin, result.slots[id], design.conditions)
-    }
-  }
-
+  claim if succeeds { result.follows_schedule(design) }
   claim if succeeds { result.has_plants_for_each_use(design) }
+  claim if succeeds { result.harvests_what_it_sows(design) }
+  claim if succeeds { result.has_fewest_seeds_for_confidence(design) }
+  claim if succeeds { result.marks_every_mixed_parent(design) }
+  claim if succeeds { result.marks_all_relatives(design) }
 
-  // A line has the uses that were scheduled for it, and no others.
-  claim if succeeds {
-    every id, line_work in result.work {
-      follows_slot(line_work.sowings, id, result.slots[id], result.work)
-    }
-  }
-
-  // The next four make up the confidence: each sowing meets the plan's risk, each one that could
-  // fall short is counted, their risks add up, and their seeds qualify independently.
-  claim if succeeds {
-    every id, line in design.pedigree.lines {
-      result.work[id].sowings.is_empty()
-        or meet_risk(result.work[id].sowings, line, design.conditions, result.risk)
-    }
-  }
-
-  claim if succeeds {
-    result.risky_sowings
-      == sowings_left_to_chance(design, id => result.work.get(id)?.sowings.size else 0)
-  }
-
-  claim if succeeds {
-    is_share_of_risk(result.risk, design.conditions, result.risky_sowings)
-  }
-
-  claim if succeeds {
-    every id, line_work in result.work {
-      marks_mixed_parents(line_work.parents, id, design.pedigree, result.slots)
-    }
-  }
-
-  claim if succeeds {
-    result.is_from_related_parents.size == design.pedigree.gene_count
-      and every gene, marks in result.is_from_related_parents {
-        marks_relatives(marks, gene, design.pedigree, result.slots)
-      }
-  }
-
-  lines = design.pedigree.lines
-  conditions = design.conditions
-  slots = schedule.arrange(design.pedigree, design.wants, conditions)
-
+  slots = schedule.arrange(design.pedigree, design.wants, design.conditions)
   risky_sowings = count_risky_sowings(design, slots)
-  risk = risk_per_sowing(conditions, risky_sowings)
+  risk = risk_per_sowing(design.conditions, risky_sowings)
   selected_later = genes_selected_from(design.pedigree, slots)
-  var work = List.filled(lines.size, Work {})
-  for id, line in reverse lines {
-    invariant every line_work in work { line_work.adds_up() }
+  work = count_work(design, slots, risk, selected_later)
+  is_from_related_parents = find_relatives(design.pedigree, selected_later, proof_only(slots))
+
+  plan = Plan { slots, work, risky_sowings, risk, is_from_related_parents }
+  proof every_risky_sowing_is_counted(plan, design)
+  proof every_use_is_set_aside(plan, design)
+  plan
+}
+
+// Offspring are counted first, since their seeds decide how many parents have to be grown.
+fn count_work(
+  design: Design,
+  slots: [Slot],
+  risk: Fraction,
+  selected_later: [Set<Size>],
+) -> List<Work> {
+  proved require slots.size == design.pedigree.lines.size, selected_later.size == slots.size
+  proved require every id, genes in selected_later {
+    are_selected_from(genes, id, design.pedigree, slots)
+  }
+
+  claim if succeeds {
+    result.size == slots.size and every id, line_work in result {
+      follows_slot(line_work.sowings, id, slots[id], result)
+        and line_work.is_counted(id, design, slots, risk)
+    }
+  }
+
+  var work = List.filled(slots.size, Work {})
+  for id, slot in reverse slots {
     invariant every other, line_work in work {
-      if other < id or slots[other].sowings.is_empty() { line_work.sowings.is_empty() }
+      line_work.is_counted(other, design, slots, risk)
+        and if other < id or slots[other].sowings.is_empty() { line_work.sowings.is_empty() }
     }
 
-    invariant every done in id..lines.size {
+    invariant every done in id..slots.size {
       follows_slot(work[done].sowings, done, slots[done], work)
     }
 
-    invariant every done in id..lines.size {
-      work[done].sowings.is_empty()
-        or work[done].can_be_harvested(lines[done].recipe.origin, slots[done], conditions)
-    }
-
-    invariant every done in id..lines.size {
-      work[done].sowings.is_empty() or meet_risk(work[done].sowings, lines[done], conditions, risk)
-    }
-
-    invariant every other, line_work in work {
-      marks_mixed_parents(line_work.parents, other, design.pedigree, slots)
-    }
-
-    if slots[id].sowings.is_empty() { continue }
-    chance = chance_per_seed(line, conditions)
-    sowings = count_sowings(id, slots[id], work, chance, risk)
-    prove meet_risk(sowings, line, conditions, risk)
-    seeds = total(id, sowings.values().map(sowing => sowing.seeds))
-    parents = count_parents(design, id, slots[id], sowings, seeds, selected_later[id])
-    proof later_selections_decide_mixing(parents, id, selected_later[id], design.pedigree, slots)
+    if slot.sowings.is_empty() { continue }
+    line_work = count_line(design, id, slot, work, risk, selected_later[id])
+    proof later_selections_decide_mixing(
+      line_work.parents,
+      id,
+      selected_later[id],
+      design.pedigree,
+      slots,
+    )
     spec before = work
-    work[id] = Work { sowings, seeds, parents }
-    prove every done in id..lines.size {
+    work[id] = line_work
+    prove every done in id..slots.size {
       follows_slot(work[done].sowings, done, slots[done], work)
     } by {
       only_offspring_matter(work[done].sowings, done, slots[done], before, work)
     }
   }
 
-  slots_for_proofs: ProofOnly<List<Slot>> = proof_only(slots)
-  is_from_related_parents = List.filled_by(
-    design.pedigree.gene_count,
-    gene => lines_from_related_parents(gene, design.pedigree, selected_later, slots_for_proofs),
-  )
-  plan = Plan { slots, work, risky_sowings, risk, is_from_related_parents }
-  proof every_risky_sowing_is_counted(plan, design)
-  proof every_use_is_set_aside(plan, design)
-  plan
+  work
+}
+
+// `work` has to be complete for the line's offspring.
+fn count_line(
+  design: Design,
+  id: LineId,
+  slot: Slot,
+  work: [Work],
+  risk: Fraction,
+  selected_later: Set<Size>,
+) -> Work {
+  claim if succeeds {
+    follows_slot(result.sowings, id, slot, work) and result.adds_up()
+  }
+
+  claim if succeeds {
+    meet_risk(result.sowings, design.pedigree.lines[id], design.conditions, risk)
+  }
+
+  claim if succeeds {
+    result.can_be_harvested(design.pedigree.lines[id].recipe.origin, slot, design.conditions)
+  }
+
+  claim if succeeds {
+    every (parent, _), needed in result.parents {
+      needed.is_mixed == varies_in_any(selected_later, parent, design.pedigree)
+    }
+  }
+
+  chance = chance_per_seed(design.pedigree.lines[id], design.conditions)
+  sowings = count_sowings(id, slot, work, chance, risk)
+  seeds = total(id, sowings.values().map(sowing => sowing.seeds))
+  Work { sowings, seeds, parents: count_parents(design, id, slot, sowings, seeds, selected_later) }
 }
 
 // The chance that a seed or a plantlet becomes a plant, and qualifies.

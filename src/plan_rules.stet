@@ -1,6 +1,40 @@
 // The terms that the plan's claims use.
 part of plan
 
+// A line has the uses that were scheduled for it, and no others. Nothing is sown before there's
+// seed of it, or in a closed season.
+spec fn Plan.follows_schedule(self, design: Design) -> Bool {
+  @work.size == design.pedigree.lines.size
+    and @slots.size == @work.size
+    and every id, work in @work {
+      follows_slot(work.sowings, id, @slots[id], @work) and every season, _ in work.sowings {
+        season >= @slots[id].ready and schedule.is_open(season, design.conditions)
+      }
+    }
+}
+
+// Each line's seed is just what its sowings need, and comes from the fewest plants that give it.
+spec fn Plan.harvests_what_it_sows(self, design: Design) -> Bool {
+  every id, work in @work {
+    design.pedigree.lines.get(id) is some(line)
+      and @slots.get(id) is some(slot)
+      and work.adds_up()
+      and (work.sowings.is_empty()
+        or work.can_be_harvested(line.recipe.origin, slot, design.conditions))
+  }
+}
+
+// What holds of one line's work, whatever the other lines' is.
+spec fn Work.is_counted(self, id: Int, design: Design, slots: [Slot], risk: Fraction) -> Bool {
+  line = design.pedigree.lines.get(id) else return false
+  slot = slots.get(id) else return false
+  @adds_up()
+    and marks_mixed_parents(@parents, id, design.pedigree, slots)
+    and (@sowings.is_empty()
+      or (@can_be_harvested(line.recipe.origin, slot, design.conditions)
+        and meet_risk(@sowings, line, design.conditions, risk)))
+}
+
 // The line's seed covers its sowings, and each sowing keeps enough plants for all their uses.
 spec fn Work.adds_up(self) -> Bool {
   @seeds == @sowings.values().sum(sowing => sowing.seeds)

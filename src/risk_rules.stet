@@ -1,6 +1,17 @@
 // The terms that the plan's claims about its confidence use.
 part of plan
 
+// Each sowing meets the plan's risk, each one that could fall short is counted, and their risks add
+// up. The confidence also needs seeds to qualify independently, as sibling_rules.stet says.
+spec fn Plan.has_fewest_seeds_for_confidence(self, design: Design) -> Bool {
+  (every id, line in design.pedigree.lines {
+    @work.get(id) is some(work)
+      and (work.sowings.is_empty() or meet_risk(work.sowings, line, design.conditions, @risk))
+  })
+    and @risky_sowings == sowings_left_to_chance(design, id => @work.get(id)?.sowings.size else 0)
+    and is_share_of_risk(@risk, design.conditions, @risky_sowings)
+}
+
 // Each sowing has the fewest seeds that meet the risk, at its own line's chance.
 spec fn meet_risk(
   sowings: Map<Season, Sowing>,

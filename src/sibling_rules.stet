@@ -1,6 +1,12 @@
 // When a parent has to give only one seed from each plant, so that seeds qualify independently.
 part of plan
 
+spec fn Plan.marks_every_mixed_parent(self, design: Design) -> Bool {
+  every id, work in @work {
+    marks_mixed_parents(work.parents, id, design.pedigree, @slots)
+  }
+}
+
 // A parent or donor is marked as mixed just when it varies in a gene that's selected in line `id`
 // or later.
 spec fn marks_mixed_parents(parents: Parents, id: Int, pedigree: Pedigree, slots: [Slot]) -> Bool {
