@@ -281,7 +281,7 @@ fn Breeder.slips(edit self) -> Bool { @is_careless and @rng.below(3) == 0 }
 
 fn Breeder.backcross(edit self, edit expression: Expression) {
   all = List.filled_by(@model.lines.size, id => Int(id))
-  ancestors = all.filter(id => @model.is_bred_from(expression.line, id))
+  ancestors = all.filter(id => @model.can_backcross_to(expression.line, id))
   choices = if @slips() { all } else { ancestors }
   if choices.is_empty() { return }
   parent = one_of(edit @rng, choices)

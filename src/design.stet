@@ -101,7 +101,7 @@ fn Design.apply(edit self, line: LineId, step: Step) -> LineId {
     }
     :backcross(operand, repetition) => {
       parent = @look_up(operand)
-      if not @pedigree.descends_from(line, parent) {
+      if not @pedigree.can_backcross_to(line, parent) {
         fail Mistake {
           at: step.at,
           message: "a backcross has to be to an ancestor; for another line, write 'cross with'",

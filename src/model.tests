@@ -37,7 +37,7 @@ pub data Line {
 
 pub fn Line.history(self) -> Text { "({@ancestry} keeping {@asks})" }
 
-pub fn Line.descends_from(self, other: Line) -> Bool { @ancestry.contains(other.history()) }
+pub fn Line.is_bred_from(self, other: Line) -> Bool { @ancestry.contains(other.history()) }
 
 pub fn Line.is_doubled(self) -> Bool { @ancestry.starts_with("double (") }
 
@@ -128,9 +128,9 @@ pub fn Model.want(edit self, line: Int, plants: Int) {
 }
 
 // All the plants of one of the line's forebears are plants of `other`, whatever selected them.
-pub fn Model.is_bred_from(self, line: Int, other: Int) -> Bool {
+pub fn Model.can_backcross_to(self, line: Int, other: Int) -> Bool {
   @lines.any(forebear => {
-    @lines[line].descends_from(forebear)
+    @lines[line].is_bred_from(forebear)
       and forebear.ancestry == @lines[other].ancestry
       and forebear.kept.all((plant, _) => @lines[other].kept.has(plant))
   })

@@ -21,9 +21,7 @@ type Plan {
 // Returns none if a sowing is too large for the model.
 pub fn expected_plan(model: Model) -> Text? {
   grown = List.filled_by(model.lines.size, id => Int(id)).filter(id => {
-    model.wants.any(
-      want => want.line == id or model.lines[want.line].descends_from(model.lines[id])
-    )
+    model.wants.any(want => want.line == id or model.lines[want.line].is_bred_from(model.lines[id]))
   })
 
   var plan = Plan { model, grown }
@@ -110,7 +108,7 @@ fn Plan.parent_plants(self, parent: Int, offspring: Int, season: Int) -> Int {
 
 fn Plan.gives_one_seed_each(self, parent: Int, offspring: Int) -> Bool {
   for later in @grown {
-    if not @is_or_descends_from(later, offspring) { continue }
+    if not @traces_to(later, offspring) { continue }
     for gene, ask in @model.lines[later].asks {
       if ask != :nothing and @model.lines[parent].varies_in(gene) { return true }
     }
@@ -180,7 +178,7 @@ fn Plan.names(self, id: Int) -> List<Text> {
 }
 
 fn Plan.owner(self, id: Int) -> Text {
-  (name, _) = @model.statements.first_where(((_, line)) => @is_or_descends_from(line, id))
+  (name, _) = @model.statements.first_where(((_, line)) => @traces_to(line, id))
     else panic("a grown line leads to a wanted one")
   name
 }
@@ -230,8 +228,8 @@ fn Plan.source(self, id: Int) -> Text {
   }
 }
 
-fn Plan.is_or_descends_from(self, id: Int, ancestor: Int) -> Bool {
-  id == ancestor or @model.lines[id].descends_from(@model.lines[ancestor])
+fn Plan.traces_to(self, id: Int, ancestor: Int) -> Bool {
+  id == ancestor or @model.lines[id].is_bred_from(@model.lines[ancestor])
 }
 
 // Tries each line against README.md's three conditions.
@@ -239,11 +237,11 @@ fn Plan.is_from_related_parents(self, id: Int, gene: Int) -> Bool {
   line = @model.lines[id]
   match line.parents {
     [mother, father] => @grown.any(common => {
-      @is_or_descends_from(mother, common)
-        and @is_or_descends_from(father, common)
+      @traces_to(mother, common)
+        and @traces_to(father, common)
         and @model.lines[common].parents.any(parent => @model.lines[parent].varies_in(gene))
         and not @grown.any(later => {
-          @is_or_descends_from(later, common) and @model.lines[later].asks[gene] != :nothing
+          @traces_to(later, common) and @model.lines[later].asks[gene] != :nothing
         })
     })
     [parent] => not line.is_doubled() and @is_from_related_parents(parent, gene)

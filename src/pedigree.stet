@@ -310,12 +310,13 @@ pub proof fn ancestry_reaches_the_parents(
   }
 }
 
-// Returns true if the line was bred from plants of `ancestor`, even if they were selected first.
-pub fn Pedigree.descends_from(self, id: LineId, ancestor: LineId) -> Bool {
+// Returns true if `parent` includes all the plants of a line that this one was bred from. That's
+// looser than ancestry: `Wild` will do where `Wild then select A` was crossed.
+pub fn Pedigree.can_backcross_to(self, id: LineId, parent: LineId) -> Bool {
   var to_visit = @lines[id].recipe.origin.parents(), seen = Set<LineId>()
   while to_visit.pop() is some(next) {
     if seen.has(next) { continue }
-    if @lines[next].is_part_of(@lines[ancestor]) { return true }
+    if @lines[next].is_part_of(@lines[parent]) { return true }
     seen.add(next)
     to_visit.append(@lines[next].recipe.origin.parents())
   }

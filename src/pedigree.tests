@@ -38,12 +38,12 @@ test "an impossible line isn't added" {
   expect pedigree.lines.size == 1
 }
 
-test "a line descends from its ancestors, and not from itself or a stranger" {
+test "a line can be crossed back to its ancestors, and not to itself or a stranger" {
   var pedigree = Pedigree(1)
   stranger = pedigree.add_founder("Stranger", :absent)
   wild = pedigree.add_founder("Wild", :fixed)
   farm = pedigree.add_founder("Farm", :absent)
   f2 = pedigree.add(:selfed(pedigree.add(:cross(farm, wild))))
-  expect pedigree.descends_from(f2, wild) and pedigree.descends_from(f2, farm)
-  expect not pedigree.descends_from(f2, f2) and not pedigree.descends_from(f2, stranger)
+  expect pedigree.can_backcross_to(f2, wild) and pedigree.can_backcross_to(f2, farm)
+  expect not pedigree.can_backcross_to(f2, f2) and not pedigree.can_backcross_to(f2, stranger)
 }
