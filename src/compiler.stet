@@ -12,7 +12,7 @@ pub fn compile(source: Str) -> Text fails Mistake {
   }
 
   counted = plan.make(expanded) catch TooMany { line, limit } {
-    statement = expanded.belongs_to[line]
+    statement = expanded.statement_of[line]
     noun = if limit == :seeds and expanded.pedigree.is_doubled(line) {
       "plantlets"
     } else {

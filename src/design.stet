@@ -19,7 +19,7 @@ pub data Design {
   names: Map<Text, LineId> = Map(),
   // The first statement that declares, defines or wants the line, or one that's bred from it.
   // There's none for a line that was only a step towards a selection from the same generation.
-  belongs_to: Map<LineId, Name> = Map(),
+  statement_of: Map<LineId, Name> = Map(),
 }
 
 pub fn expand(program: Program) -> Design {
@@ -59,8 +59,8 @@ fn Design.define(edit self, name: Name, line: LineId) {
 fn Design.assign(edit self, line: LineId, statement: Name) {
   var to_visit: List<LineId> = [line]
   while to_visit.pop() is some(next) {
-    if @belongs_to.has(next) { continue }
-    @belongs_to[next] = statement
+    if @statement_of.has(next) { continue }
+    @statement_of[next] = statement
     to_visit.append(@pedigree.lines[next].recipe.origin.parents())
   }
 }

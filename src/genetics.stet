@@ -120,7 +120,7 @@ pub spec fn Ratio.genotype_count(self) -> Int {
 }
 
 // Returns true if the plants don't all have the same genotype.
-pub fn Ratio.is_mixed(self) -> Bool {
+pub fn Ratio.varies(self) -> Bool {
   claim result == (@genotype_count() > 1)
 
   if @absent.is_zero() {

@@ -93,7 +93,7 @@ fn oldest_families(
 
     parents = line.recipe.origin.parents()
     starts_one.push(
-      parents.any(parent => pedigree.ratio(parent, gene).is_mixed())
+      parents.any(parent => pedigree.ratio(parent, gene).varies())
         and not selected_later[id].has(gene)
     )
     if starts_one[id] and not parents.any(parent => starts_one[parent]) { oldest.push(id) }
@@ -126,19 +126,19 @@ fn mark_crosses_within(families: [LineId], pedigree: Pedigree, edit is_within: [
       == ((old is_within)[id] or any start in families { is_cross_within(id, start, pedigree) })
   }
 
-  // Each line has a bit for each family that it belongs to.
-  var belongs_to = List.filled(pedigree.lines.size, u64(0))
+  // Each line has a bit for each family that it's in.
+  var family_bits = List.filled(pedigree.lines.size, u64(0))
   for bit, start in families {
-    invariant every id, bits in belongs_to {
+    invariant every id, bits in family_bits {
       every k in 0..64 { has_bit(bits, k) == (k < bit and families[k] == id) }
     }
 
-    belongs_to[start] |= u64(1) << bit
+    family_bits[start] |= u64(1) << bit
   }
 
   first = families.min() else return
   for id in first..pedigree.lines.size {
-    invariant every other, bits in belongs_to {
+    invariant every other, bits in family_bits {
       every k in 0..64 {
         has_bit(bits, k)
           == (k < families.size
@@ -159,10 +159,10 @@ fn mark_crosses_within(families: [LineId], pedigree: Pedigree, edit is_within: [
     match pedigree.lines[id].recipe.origin {
       :founder(_) => {}
       :cross(mother, father) => {
-        if (belongs_to[mother] & belongs_to[father]) != 0 { is_within[id] = true }
-        belongs_to[id] |= belongs_to[mother] | belongs_to[father]
+        if (family_bits[mother] & family_bits[father]) != 0 { is_within[id] = true }
+        family_bits[id] |= family_bits[mother] | family_bits[father]
       }
-      :selfed(parent) | :doubled(parent) => belongs_to[id] |= belongs_to[parent]
+      :selfed(parent) | :doubled(parent) => family_bits[id] |= family_bits[parent]
     }
   }
 }

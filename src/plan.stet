@@ -1,11 +1,11 @@
 // Works backward from the wanted plants to the seeds and plants that each generation needs.
 part kinship
 part kinship_rules
+part one_each_rules
 part plan_rules
 part risk_rules
 part selected_later
 part selected_later_rules
-part sibling_rules
 
 import ./conditions { Conditions }
 import ./design { Design }
@@ -44,8 +44,8 @@ pub data Sowing { seeds: Count, keep: Count, uses: List<Use> }
 // Each use has plants of its own.
 pub data Use { purpose: Purpose, plants: Count }
 
-// If `is_mixed`, each plant gives only one seed or plantlet.
-pub data Parent { plants: Count, is_mixed: Bool }
+// If `gives_one_each`, each plant gives only one seed or plantlet.
+pub data Parent { plants: Count, gives_one_each: Bool }
 
 // The line needs more seeds or plants than can be counted.
 pub data TooMany { line: LineId, limit: Limit }
@@ -64,7 +64,7 @@ pub fn make(design: Design) -> Plan {
   claim if succeeds { result.has_plants_for_each_use(design) }
   claim if succeeds { result.harvests_what_it_sows(design) }
   claim if succeeds { result.has_fewest_seeds_for_confidence(design) }
-  claim if succeeds { result.marks_every_mixed_parent(design) }
+  claim if succeeds { result.takes_one_each_where_needed(design) }
   claim if succeeds { result.marks_all_relatives(design) }
 
   slots = schedule.arrange(design.pedigree, design.wants, design.conditions)
@@ -112,7 +112,7 @@ fn count_work(
 
     if slot.sowings.is_empty() { continue }
     line_work = count_line(design, id, slot, work, risk, selected_later[id])
-    proof later_selections_decide_mixing(
+    proof later_selections_decide_one_each(
       line_work.parents,
       id,
       selected_later[id],
@@ -154,7 +154,7 @@ fn count_line(
 
   claim if succeeds {
     every (parent, _), needed in result.parents {
-      needed.is_mixed == varies_in_any(selected_later, parent, design.pedigree)
+      needed.gives_one_each == varies_in_any(selected_later, parent, design.pedigree)
     }
   }
 
@@ -269,7 +269,7 @@ fn count_parents(
     design.conditions,
   )
   claim every (parent, _), needed in result {
-    needed.is_mixed == varies_in_any(selected_later, parent, design.pedigree)
+    needed.gives_one_each == varies_in_any(selected_later, parent, design.pedigree)
   }
 
   origin = design.pedigree.lines[id].recipe.origin
@@ -300,7 +300,7 @@ fn count_plants(
   selected_later: Set<Size>,
 ) -> Parent {
   claim result.just_gives(seeds, origin, design.conditions)
-  claim result.is_mixed == varies_in_any(selected_later, parent, design.pedigree)
+  claim result.gives_one_each == varies_in_any(selected_later, parent, design.pedigree)
 
   seeds_per_plant = match origin {
     :founder(_) => panic("a founder has no parents")
@@ -309,6 +309,7 @@ fn count_plants(
     :doubled(_) => design.conditions.plantlets_per_donor_plant
   }
 
-  is_mixed = selected_later.any(gene => design.pedigree.ratio(parent, gene).is_mixed())
-  Parent { plants: if is_mixed { seeds } else { seeds.ceil_div(seeds_per_plant) }, is_mixed }
+  gives_one_each = selected_later.any(gene => design.pedigree.ratio(parent, gene).varies())
+  plants = if gives_one_each { seeds } else { seeds.ceil_div(seeds_per_plant) }
+  Parent { plants, gives_one_each }
 }

@@ -44,7 +44,7 @@ test "a shared line is counted once, for all its uses" {
     == "Farm 1>1, Farm 2>2, Wild 1>1, F1 7>7"
 }
 
-test "a mixed parent gives one seed from each plant" {
+test "a parent that varies in a gene that's selected later gives one seed from each plant" {
   // Half of the BC1 plants lack A, so a single one would lose the gene half of the time.
   expect counts("BC1 = F1 x Farm  BC2 = BC1 x Farm then select A  want 1 plant of BC2")
     .ends_with("F1 1>1, BC1 11>11, BC2 11>1")
@@ -56,7 +56,7 @@ test "single-seed descent reaches back to the last uniform generation" {
   ).ends_with("F1 1>1, F2 23>23, F3 23>23, F4 23>1")
 }
 
-test "a gene that nothing wanted selects later doesn't make a parent mixed" {
+test "a gene that nothing wanted selects later doesn't call for one seed from each" {
   expect counts("{two_backcrosses}  Unused = BC2 then self selecting B") == counts(two_backcrosses)
 }
 

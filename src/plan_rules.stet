@@ -29,7 +29,7 @@ spec fn Work.is_counted(self, id: Int, design: Design, slots: [Slot], risk: Frac
   line = design.pedigree.lines.get(id) else return false
   slot = slots.get(id) else return false
   @adds_up()
-    and marks_mixed_parents(@parents, id, design.pedigree, slots)
+    and marks_one_each(@parents, id, design.pedigree, slots)
     and (@sowings.is_empty()
       or (@can_be_harvested(line.recipe.origin, slot, design.conditions)
         and meet_risk(@sowings, line, design.conditions, risk)))
@@ -123,7 +123,7 @@ spec fn Parent.just_gives(self, seeds: Int, origin: Origin, conditions: Conditio
 }
 
 spec fn Parent.seeds_each(self, origin: Origin, conditions: Conditions) -> Int {
-  if @is_mixed { return 1 }
+  if @gives_one_each { return 1 }
   if origin is :selfed(_) {
     conditions.seeds_per_selfed_plant
   } else if origin is :doubled(_) {

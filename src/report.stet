@@ -26,7 +26,7 @@ fn label_lines(design: Design, plan: Plan) -> Map<LineId, Text> {
     if first_names.get(id) is some(name) {
       labels[id] = name
     } else {
-      statement = design.belongs_to[id].text
+      statement = design.statement_of[id].text
       numbers.increment(statement)
       labels[id] = "{statement}:{numbers[statement]}"
     }
@@ -209,7 +209,12 @@ fn Report.culture_job(self, donor: LineId, id: LineId, arrival: Season) -> (Seas
 
 fn Report.parent_text(self, parent: LineId, offspring: LineId, season: Season, noun: Str) -> Text {
   needed = @plan.work[offspring].parents[(parent, season)]
-  note: Text = if needed.is_mixed and needed.plants > 1 { ", one {noun} from each" } else { "" }
+  note: Text = if needed.gives_one_each and needed.plants > 1 {
+    ", one {noun} from each"
+  } else {
+    ""
+  }
+
   "{@labels[parent]} ({counted(needed.plants, "plant")}{note})"
 }
 

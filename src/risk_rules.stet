@@ -2,7 +2,7 @@
 part of plan
 
 // Each sowing meets the plan's risk, each one that could fall short is counted, and their risks add
-// up. The confidence also needs seeds to qualify independently, as sibling_rules.stet says.
+// up. The confidence also needs seeds to qualify independently, as one_each_rules.stet says.
 spec fn Plan.has_fewest_seeds_for_confidence(self, design: Design) -> Bool {
   (every id, line in design.pedigree.lines {
     @work.get(id) is some(work)

@@ -1,18 +1,16 @@
 // When a parent has to give only one seed from each plant, so that seeds qualify independently.
 part of plan
 
-spec fn Plan.marks_every_mixed_parent(self, design: Design) -> Bool {
-  every id, work in @work {
-    marks_mixed_parents(work.parents, id, design.pedigree, @slots)
-  }
+spec fn Plan.takes_one_each_where_needed(self, design: Design) -> Bool {
+  every id, work in @work { marks_one_each(work.parents, id, design.pedigree, @slots) }
 }
 
-// A parent or donor is marked as mixed just when it varies in a gene that's selected in line `id`
-// or later.
-spec fn marks_mixed_parents(parents: Parents, id: Int, pedigree: Pedigree, slots: [Slot]) -> Bool {
+// A parent or donor gives one from each plant just when it varies in a gene that's selected in line
+// `id` or later.
+spec fn marks_one_each(parents: Parents, id: Int, pedigree: Pedigree, slots: [Slot]) -> Bool {
   opaque
   every (parent, _), needed in parents {
-    needed.is_mixed == any gene: Size {
+    needed.gives_one_each == any gene: Size {
       is_selected_from(gene, id, pedigree, slots) and varies_in(gene, parent, pedigree)
     }
   }
@@ -27,7 +25,7 @@ spec fn varies_in_any(genes: Set<Size>, id: Int, family: Pedigree) -> Bool {
   any gene: Size { genes.has(gene) and varies_in(gene, id, family) }
 }
 
-proof fn later_selections_decide_mixing(
+proof fn later_selections_decide_one_each(
   parents: Parents,
   id: LineId,
   genes: Set<Size>,
@@ -36,8 +34,8 @@ proof fn later_selections_decide_mixing(
 ) {
   require id < pedigree.lines.size, are_selected_from(genes, id, pedigree, slots)
   require every (parent, _), needed in parents {
-    needed.is_mixed == varies_in_any(genes, parent, pedigree)
+    needed.gives_one_each == varies_in_any(genes, parent, pedigree)
   }
 
-  claim marks_mixed_parents(parents, id, pedigree, slots)
+  claim marks_one_each(parents, id, pedigree, slots)
 }
