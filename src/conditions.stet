@@ -1,19 +1,11 @@
 // The settings that turn inheritance fractions into numbers of seeds and plants, and say when they
 // can be grown.
-import ./fraction { Fraction }
 import ./pedigree { Season }
+import ./percentages { Confidence, Survival }
 import ./quantities { Count, Percentage }
 
 // Whether the confidence is that every sowing succeeds, or that any one of them does.
 pub type Scope = whole_plan | per_sowing
-
-// Below 1% it's probably a slip, such as 0.95% for 95%. No number of seeds makes a selection
-// certain.
-pub type Confidence = Percentage
-  where not it.fraction.is_below(Fraction.of(1, 100)) and it.fraction.is_below(Fraction.of(1, 1))
-
-// The chance that a seed or a plantlet becomes a plant that can be used.
-pub type Survival = Percentage where not it.fraction.is_zero() and not it.is_over_100()
 
 pub data Conditions {
   confidence: Confidence = Percentage.whole(95),

@@ -33,8 +33,6 @@ pub fn Percentage.parse(digits: Str) -> Percentage? {
   Percentage { digits, fraction: Fraction(scaled, scale) }
 }
 
-pub fn Percentage.is_over_100(self) -> Bool { Fraction.of(1, 1).is_below(@fraction) }
-
 test "a percentage is read exactly" {
   expect Percentage.parse("99.5")?.fraction == Fraction.of(199, 200)
   expect Percentage.parse("100.0")?.fraction == Fraction.of(1, 1)

@@ -1,6 +1,7 @@
 // Parses a breeding program, whose language README.md describes. Names are resolved later.
-import ./conditions { Conditions, Confidence, Survival }
+import ./conditions { Conditions }
 import ./genetics { Requirement }
+import ./percentages { parse_confidence, parse_survival }
 import ./quantities { Count, Times, max_times }
 import ./tokens { Mistake, Name, Reader }
 
@@ -68,8 +69,7 @@ pub fn parse(text: Str) -> Program {
 fn parse_setting(edit reader: Reader, edit conditions: Conditions) -> Text? {
   at = reader.position()
   if reader.eat("confidence") {
-    conditions.confidence = Confidence.of(reader.any_percentage())
-      else fail Mistake { at, message: "the confidence has to be at least 1% and below 100%" }
+    conditions.confidence = parse_confidence(edit reader, at)
     if reader.eat_unless_defined("per") {
       reader.demand("sowing")
       conditions.scope = :per_sowing
@@ -79,14 +79,12 @@ fn parse_setting(edit reader: Reader, edit conditions: Conditions) -> Text? {
   }
 
   if reader.eat("germination") {
-    conditions.germination = Survival.of(reader.percentage())
-      else fail Mistake { at, message: "the germination has to be above 0%" }
+    conditions.germination = parse_survival(edit reader, "germination", at)
     return "germination"
   }
 
   if reader.eat_unless_defined("doubling") {
-    conditions.doubling = Survival.of(reader.percentage())
-      else fail Mistake { at, message: "the doubling has to be above 0%" }
+    conditions.doubling = parse_survival(edit reader, "doubling", at)
     return "doubling"
   }
 

@@ -3,7 +3,7 @@ import ./breeder { Breeder }
 import ./helpers { hash_after_bracket, hash_in_name }
 import ./quantities { Percentage }
 
-fn mistake_in(text: Str) -> Text {
+pub fn mistake_in(text: Str) -> Text {
   _ = parse(text) catch mistake { return "{mistake.at}: {mistake.message}" }
   "no mistake"
 }
@@ -68,44 +68,7 @@ test "a mistake says where it is and what was expected" {
     == "0: the brackets nest too deeply; give an inner part a name"
 }
 
-const confidence_range = "the confidence has to be at least 1% and below 100%"
-
-test "each percentage is accepted just within its own range" (drawn: u8, places: u64) {
-  for whole in [0, 1, 99, 100, 101, Int(drawn), Int.max_value()] {
-    for fraction in ["", ".0", ".{places}", ".{"0".repeat(30)}1", ".{"9".repeat(30)}"] {
-      number = "{whole}{fraction}"
-      is_whole = fraction.chars.all(c => c is '.' | '0')
-      for scope in ["", " per sowing"] {
-        expected: Text = if 1 <= whole <= 99 { "no mistake" } else { "7: {confidence_range}" }
-        expect mistake_in("line A confidence {number}%{scope}") == expected
-      }
-
-      for setting in ["germination", "doubling"] {
-        expected: Text = if whole == 0 and is_whole {
-          "0: the {setting} has to be above 0%"
-        } else if whole < 100 or (whole == 100 and is_whole) {
-          "no mistake"
-        } else {
-          "{setting.size + 1}: expected a percentage from 0% to 100%, but found '{number}'"
-        }
-
-        expect mistake_in("{setting} {number}%") == expected
-      }
-    }
-  }
-}
-
-test "a confidence that isn't a plain decimal is refused at the word" {
-  word = each("high", "-5", ".5", "5.", "1e2")
-  expect mistake_in("confidence {word}%")
-    == "11: expected a percentage from 0% to 100%, but found '{word}'"
-}
-
-test "a setting has to be in range, and given only once" {
-  expect mistake_in(each("confidence 100%", "confidence 0%")) == "0: {confidence_range}"
-  expect mistake_in("germination 0%") == "0: the germination has to be above 0%"
-  expect mistake_in("germination 101%")
-    == "12: expected a percentage from 0% to 100%, but found '101'"
+test "a yield has to say of what, and a setting is given only once" {
   expect mistake_in("yield 5 seeds per plant")
     == "18: expected 'crossed' or 'selfed', but found 'plant'"
   expect mistake_in("confidence 9% confidence 8%") == "14: the confidence is already set"
@@ -114,8 +77,6 @@ test "a setting has to be in range, and given only once" {
 test "the settings for plantlets have the usual ranges, and their own words" {
   count = "expected a whole number from 1 to 1,000,000,000,000,000,000"
   expect mistake_in("yield 1 plantlet per donor plant  culture takes 1 season") == "no mistake"
-  expect mistake_in("doubling 0%") == "0: the doubling has to be above 0%"
-  expect mistake_in("doubling 101%") == "9: expected a percentage from 0% to 100%, but found '101'"
   expect mistake_in("culture takes 0 seasons") == "14: {count}, but found '0'"
   expect mistake_in("yield 0 plantlets per donor plant") == "6: {count}, but found '0'"
   expect mistake_in("culture 2 seasons") == "8: expected 'takes', but found '2'"

@@ -1,7 +1,7 @@
 // Reads the words, numbers and symbols of a breeding program. Line breaks are only spacing.
 import scan
 import unicode
-import ./quantities { Count, Percentage, max_count }
+import ./quantities { Count, max_count }
 
 // Something wrong in the breeder's program. `at` is a byte offset in its text.
 pub data Mistake { at: Size, message: Text }
@@ -127,22 +127,4 @@ pub fn Reader.count(edit self, most: Count = max_count) -> Count {
   }
 
   fail @expected("a whole number from 1 to {most.with_commas()}")
-}
-
-const percentage_range = "a percentage from 0% to 100%"
-
-pub fn Reader.percentage(edit self) -> Percentage {
-  if Percentage.parse(@peek()) is some(next) and next.is_over_100() {
-    fail @expected(percentage_range)
-  }
-
-  @any_percentage()
-}
-
-// Like `percentage`, for a setting that has its own message for one that's over 100%.
-pub fn Reader.any_percentage(edit self) -> Percentage {
-  percentage = Percentage.parse(@peek()) else fail @expected(percentage_range)
-  @demand(percentage.digits)
-  @demand("%")
-  percentage
 }

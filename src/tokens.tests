@@ -26,12 +26,6 @@ test "a count has to be in range" {
   expect reader.count() fails Mistake { at: 0, .. }
 }
 
-test "a percentage needs its sign" {
-  var reader = Reader("95% 0.95")
-  expect reader.percentage() == Percentage.whole(95)
-  expect reader.percentage() fails Mistake { at: 8, .. }
-}
-
 test "what was found has a code just if it's one character, outside ASCII, and not a letter" {
   (text, found) = each(
     ("×", "'×' (U+00D7)"),
