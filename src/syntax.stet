@@ -1,8 +1,8 @@
 // Parses a breeding program, whose language README.md describes. Names are resolved later.
 import ./conditions { Conditions }
 import ./genetics { Requirement }
-import ./percentages { parse_confidence, parse_survival }
 import ./quantities { Count, Times, max_times }
+import ./setting_syntax { Setting, parse_setting }
 import ./tokens { Mistake, Name, Reader }
 
 pub data Program {
@@ -39,19 +39,15 @@ pub type Action =
 pub data Repetition { generations: Times, traits: List<Trait> }
 
 pub fn parse(text: Str) -> Program {
-  var reader = Reader(text), program = Program {}, given_settings = Set<Text>()
+  var reader = Reader(text), program = Program {}, given_settings = Set<Setting>()
   while not reader.peek().is_empty() {
     at = reader.position()
     if reader.eat("genes") {
       program.genes.push(reader.name("a gene"))
       while reader.eat(",") { program.genes.push(reader.name("a gene")) }
-    } else if reader.eat_unless_defined("closed") {
-      reader.demand("in")
-      reader.demand("season")
-      program.conditions.closed_seasons.add(reader.count())
     } else if parse_setting(edit reader, edit program.conditions) is some(setting) {
-      if given_settings.has(setting) {
-        fail Mistake { at, message: "the {setting} is already set" }
+      if given_settings.has(setting) and not setting.can_repeat {
+        fail Mistake { at, message: "the {setting.title} is already set" }
       }
 
       given_settings.add(setting)
@@ -63,60 +59,6 @@ pub fn parse(text: Str) -> Program {
   }
 
   program
-}
-
-// Returns what the setting is called, or none if the next statement isn't a setting.
-fn parse_setting(edit reader: Reader, edit conditions: Conditions) -> Text? {
-  at = reader.position()
-  if reader.eat("confidence") {
-    conditions.confidence = parse_confidence(edit reader, at)
-    if reader.eat_unless_defined("per") {
-      reader.demand("sowing")
-      conditions.scope = :per_sowing
-    }
-
-    return "confidence"
-  }
-
-  if reader.eat("germination") {
-    conditions.germination = parse_survival(edit reader, "germination", at)
-    return "germination"
-  }
-
-  if reader.eat_unless_defined("doubling") {
-    conditions.doubling = parse_survival(edit reader, "doubling", at)
-    return "doubling"
-  }
-
-  if reader.eat_unless_defined("culture") {
-    reader.demand("takes")
-    conditions.seasons_in_culture = reader.count()
-    reader.demand_noun("season")
-    return "culture time"
-  }
-
-  if not reader.eat("yield") { return none }
-  count = reader.count()
-  is_seed = reader.eat("seed") or reader.eat("seeds")
-  if not (is_seed or reader.eat("plantlet") or reader.eat("plantlets")) {
-    fail reader.expected("'seeds' or 'plantlets'")
-  }
-
-  reader.demand("per")
-  kind = reader.peek()
-  if not is_seed {
-    reader.demand("donor")
-    conditions.plantlets_per_donor_plant = count
-  } else if reader.eat("crossed") {
-    conditions.seeds_per_crossed_plant = count
-  } else if reader.eat("selfed") {
-    conditions.seeds_per_selfed_plant = count
-  } else {
-    fail reader.expected("'crossed' or 'selfed'")
-  }
-
-  reader.demand("plant")
-  "yield of a {kind} plant"
 }
 
 fn parse_statement(edit reader: Reader) -> Statement {

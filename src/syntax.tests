@@ -1,33 +1,10 @@
 import unicode
 import ./breeder { Breeder }
 import ./helpers { hash_after_bracket, hash_in_name }
-import ./quantities { Percentage }
 
 pub fn mistake_in(text: Str) -> Text {
   _ = parse(text) catch mistake { return "{mistake.at}: {mistake.message}" }
   "no mistake"
-}
-
-test "settings replace the defaults" {
-  program = parse("""
-    confidence 99% per sowing
-    germination 85%
-    yield 12 seeds per crossed plant
-    yield 1 seed per selfed plant
-    doubling 60%
-    yield 4 plantlets per donor plant
-    culture takes 3 seasons
-    """)
-  expect program.conditions == Conditions {
-    confidence: Percentage.whole(99),
-    scope: :per_sowing,
-    germination: Percentage.whole(85),
-    seeds_per_crossed_plant: 12,
-    seeds_per_selfed_plant: 1,
-    doubling: Percentage.whole(60),
-    plantlets_per_donor_plant: 4,
-    seasons_in_culture: 3,
-  }
 }
 
 test "a founder has traits and a first season" {
@@ -68,60 +45,11 @@ test "a mistake says where it is and what was expected" {
     == "0: the brackets nest too deeply; give an inner part a name"
 }
 
-test "a yield has to say of what, and a setting is given only once" {
-  expect mistake_in("yield 5 seeds per plant")
-    == "18: expected 'crossed' or 'selfed', but found 'plant'"
-  expect mistake_in("confidence 9% confidence 8%") == "14: the confidence is already set"
-}
-
-test "the settings for plantlets have the usual ranges, and their own words" {
-  count = "expected a whole number from 1 to 1,000,000,000,000,000,000"
-  expect mistake_in("yield 1 plantlet per donor plant  culture takes 1 season") == "no mistake"
-  expect mistake_in("culture takes 0 seasons") == "14: {count}, but found '0'"
-  expect mistake_in("yield 0 plantlets per donor plant") == "6: {count}, but found '0'"
-  expect mistake_in("culture 2 seasons") == "8: expected 'takes', but found '2'"
-  expect mistake_in("yield 5 plants") == "8: expected 'seeds' or 'plantlets', but found 'plants'"
-  expect mistake_in("yield 5 plantlets per selfed plant")
-    == "22: expected 'donor', but found 'selfed'"
-  expect mistake_in("yield 5 seeds per donor plant")
-    == "18: expected 'crossed' or 'selfed', but found 'donor'"
-}
-
-test "each setting for plantlets is given only once" {
-  (setting, name) = each(
-    ("doubling 70%", "doubling"),
-    ("yield 10 plantlets per donor plant", "yield of a donor plant"),
-    ("culture takes 2 seasons", "culture time"),
-  )
-
-  expect mistake_in("{setting} {setting}") == "{setting.size + 1}: the {name} is already set"
-}
-
 test "the words for doubled haploids are still good names" {
   word = each("double", "doubling", "culture", "takes", "donor", "plantlet", "plantlets", "seasons")
   program = parse("genes {word}  L = A then self  {word} # a name\n = {word} then select {word}")
   expect program.statements is [_, :definition(name, _)] and name.text == word
   expect program.conditions == Conditions {}
-}
-
-test "closed seasons may come anywhere, in any order and more than once" {
-  program = parse("""
-    closed in season 9  line A from season 2  closed in season 1000000000000000000
-    L = A then self  closed in season 1  want 1 plant of L  closed in season 9
-    """)
-  expect program.conditions.closed_seasons.keys().sorted() == [1, 9, 1_000_000_000_000_000_000]
-  expect program.statements.size == 3
-}
-
-test "a closed season is one count, after its own words" {
-  count = "expected a whole number from 1 to 1,000,000,000,000,000,000"
-  for number in ["0", "-1", "1.5", "1000000000000000001"] {
-    expect mistake_in("closed in season {number}") == "17: {count}, but found '{number}'"
-  }
-
-  expect mistake_in("closed season 3") == "7: expected 'in', but found 'season'"
-  expect mistake_in("closed in 3") == "10: expected 'season', but found '3'"
-  expect mistake_in("closed in season 3, 4") == "18: expected a statement, but found ','"
 }
 
 test "the words for closed seasons are still good names" {

@@ -81,9 +81,11 @@ pub fn Reader.demand(edit self, token: Str) {
   if not @eat(token) { fail @expected("'{token}'") }
 }
 
-// Consumes a noun in the singular or the plural.
+// Like `eat`, for a noun in the singular or the plural.
+pub fn Reader.eat_noun(edit self, singular: Str) -> Bool { @eat(singular) or @eat("{singular}s") }
+
 pub fn Reader.demand_noun(edit self, singular: Str) {
-  if not @eat(singular) { @demand("{singular}s") }
+  if not @eat_noun(singular) { fail @expected("'{singular}s'") }
 }
 
 pub fn Reader.expected(edit self, what: Str) -> Mistake {
