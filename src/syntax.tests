@@ -45,25 +45,31 @@ test "a mistake says where it is and what was expected" {
     == "0: the brackets nest too deeply; give an inner part a name"
 }
 
-test "the words for doubled haploids are still good names" {
-  word = each("double", "doubling", "culture", "takes", "donor", "plantlet", "plantlets", "seasons")
+const unreserved_words: List<Text> = [
+  "closed", "culture", "donor", "double", "doubling", "in", "per", "plantlet", "plantlets",
+  "season", "seasons", "takes",
+]
+
+// The word names a gene and a line, and is defined just where a step or a setting could go on.
+fn expect_good_name(word: Str) {
   program = parse("genes {word}  L = A then self  {word} # a name\n = {word} then select {word}")
   expect program.statements is [_, :definition(name, _)] and name.text == word
   expect program.conditions == Conditions {}
+
+  closing = parse("genes {word}  line {word}  {word} # a name\n = {word}  closed in season 2")
+  expect closing.statements is [:founder(_), :definition(name, _)] and name.text == word
+  expect closing.conditions.closed_seasons.keys() == [2]
 }
 
-test "the words for closed seasons are still good names" {
-  word = each("closed", "in", "season")
-  program = parse("genes {word}  line {word}  {word} # a name\n = {word}  closed in season 2")
-  expect program.statements is [:founder(_), :definition(name, _)] and name.text == word
-  expect program.conditions.closed_seasons.keys() == [2]
-}
-
-// The words are the program's own, so one that's added to the language is tried too.
-test "any word that can name a line can be defined after any statement" (seed: u64) {
+// The program's own words are tried too, so that one that's added to the language isn't missed.
+test "a word that isn't reserved is a good name, and can be defined after any statement" (
+  seed: u64,
+) {
   program = Breeder(seed).program()
-  names = Set.of(program.words().map(word => copy word))
-    .filter(word => mistake_in("line {word}") == "no mistake")
+  own_words = program.words().map(word => copy word)
+  names =
+    Set.of(unreserved_words + own_words.filter(word => mistake_in("line {word}") == "no mistake"))
+  for name in names { expect_good_name(name) }
   for statement in program.replace("\n  ", " ").lines() {
     before = parse(statement)
     for name in names {
