@@ -16,9 +16,7 @@ pub type Breeder {
 }
 
 pub fn Breeder.new(seed: u64, is_careless: Bool = false) -> Breeder {
-  var rng = random.new(seed)
-  model = Model { genes: gene_names[..=rng.below(4)], settings: any_settings(edit rng) }
-  var breeder = Breeder { rng, is_careless, model }
+  var breeder = Breeder.with_no_lines(seed, most_genes: 4, is_careless: is_careless)
   for _ in 0..=breeder.rng.below(3) { breeder.declare_founder() }
   for _ in 0..breeder.rng.below(7) {
     match breeder.rng.below(6) {
@@ -35,18 +33,21 @@ pub fn Breeder.new(seed: u64, is_careless: Bool = false) -> Breeder {
 // Left to chance, few programs cross two close relatives and leave a gene unselected. This breeder
 // makes each line from the latest few, and seldom selects.
 pub fn Breeder.of_one_family(seed: u64) -> Breeder {
-  var rng = random.new(seed)
-  model = Model { genes: gene_names[..=rng.below(2)], settings: any_settings(edit rng) }
-  var breeder = Breeder { rng, is_careless: false, model }
+  var breeder = Breeder.with_no_lines(seed, most_genes: 2, is_careless: false)
   for _ in 0..2 { breeder.declare_founder() }
   for _ in 0..4 + breeder.rng.below(6) { breeder.define_relative() }
   names = breeder.model.names.keys()
   for name in [names[names.size - 1], one_of(edit breeder.rng, names)] {
-    breeder.model.want(breeder.model.names[name], 1)
-    breeder.statements.push("want 1 plant of {name}")
+    breeder.write_want(breeder.named(name), 1)
   }
 
   breeder
+}
+
+fn Breeder.with_no_lines(seed: u64, most_genes: Int, is_careless: Bool) -> Breeder {
+  var rng = random.new(seed)
+  model = Model { genes: gene_names[..=rng.below(most_genes)], settings: any_settings(edit rng) }
+  Breeder { rng, is_careless, model }
 }
 
 const gene_names: List<Text> = ["A", "B", "C", "D"]
@@ -172,10 +173,12 @@ fn Breeder.define_relative(edit self) {
 fn Breeder.want(edit self) {
   expression = @expression(2)
   plants = one_of(edit @rng, [1, 1, 2, 3, 4, 25])
-  for _ in 0..one_of(edit @rng, [1, 1, 1, 2]) {
-    @model.want(expression.line, plants)
-    @statements.push("want {plants.with_noun("plant", "plants")} of {expression.text}")
-  }
+  for _ in 0..one_of(edit @rng, [1, 1, 1, 2]) { @write_want(expression, plants) }
+}
+
+fn Breeder.write_want(edit self, expression: Expression, plants: Int) {
+  @model.want(expression.line, plants)
+  @statements.push("want {plants.with_noun("plant", "plants")} of {expression.text}")
 }
 
 // Left to chance, few programs double a line twice, or need it in several seasons. This adds a
@@ -187,16 +190,12 @@ pub fn Breeder.want_many_batches(edit self) {
   @cross(edit expression, "then cross with", 0)
   expression.text.add(" then backcross to {@spell(doubled)}")
   @repeat(edit expression, doubled)
-  @model.want(expression.line, 1)
-  @statements.push("want 1 plant of {expression.text}")
+  @write_want(expression, 1)
 }
 
 // Left to chance, few programs want the unselected form of a generation that they selected before.
 pub fn Breeder.want_every_line(edit self) {
-  for line in 0..@model.lines.size {
-    @model.want(line, 1)
-    @statements.push("want 1 plant of {@spell(line)}")
-  }
+  for line in 0..@model.lines.size { @write_want(Expression { text: @spell(line), line }, 1) }
 }
 
 data Expression { text: Text, line: Int }
@@ -234,11 +233,12 @@ fn Breeder.operand(edit self, depth: Int) -> Expression {
       line = @rng.below(@model.lines.size)
       Expression { text: @spell(line), line }
     }
-    else => {
-      name = one_of(edit @rng, @model.names.keys())
-      Expression { text: name, line: @model.names[name] }
-    }
+    else => @named(one_of(edit @rng, @model.names.keys()))
   }
+}
+
+fn Breeder.named(self, name: Str) -> Expression {
+  Expression { text: name, line: @model.names[name] }
 }
 
 // Writes out a line that already exists, in words that may not be those that first made it.
