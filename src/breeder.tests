@@ -44,6 +44,14 @@ pub fn Breeder.of_one_family(seed: u64) -> Breeder {
   breeder
 }
 
+// Left to chance, few programs double a line twice, or need it in several seasons. This breeder
+// ends with a statement that does.
+pub fn Breeder.of_many_batches(seed: u64) -> Breeder {
+  var breeder = Breeder(seed)
+  breeder.want_many_batches()
+  breeder
+}
+
 fn Breeder.with_no_lines(seed: u64, most_genes: Int, is_careless: Bool) -> Breeder {
   var rng = random.new(seed)
   model = Model { genes: gene_names[..=rng.below(most_genes)], settings: any_settings(edit rng) }
@@ -181,9 +189,7 @@ fn Breeder.write_want(edit self, expression: Expression, plants: Int) {
   @statements.push("want {plants.with_noun("plant", "plants")} of {expression.text}")
 }
 
-// Left to chance, few programs double a line twice, or need it in several seasons. This adds a
-// statement that does.
-pub fn Breeder.want_many_batches(edit self) {
+fn Breeder.want_many_batches(edit self) {
   var expression = @operand(0)
   for _ in 0..=@rng.below(2) { @double(edit expression) }
   doubled = expression.line

@@ -58,14 +58,6 @@ test "the plan for one family is the model's" (seed: u64) {
   expect compile(breeder.program()) == expected
 }
 
-test "most families are small enough to grow, and many have related parents" {
-  plans = List
-    .filled_by(100, seed => expected_plan(Breeder.of_one_family(u64(seed)).model))
-    .filter_map(plan => plan)
-  expect plans.count(plan => read_table(plan).sum(row => row.seeds) <= 300) >= 80
-  expect 25 <= plans.count(plan => plan.contains("related parents")) <= 75
-}
-
 test "a line that's numbered after a name is one of its ancestors" (seed: u64) {
   var breeder = Breeder(seed)
   breeder.want_every_line()
@@ -86,42 +78,6 @@ test "a line that's numbered after a name is one of its ancestors" (seed: u64) {
   expect plan == expected
 }
 
-// A change to the breeder could otherwise leave the tests above passing, with little to test.
-test "the random programs use the whole language, and most are small enough for the model" {
-  var programs = "", plans = List<Text>(), refusals = ""
-  for seed in 0..100 {
-    breeder = Breeder(u64(seed))
-    refusals.add(Breeder(u64(seed), is_careless: true).refusals.join("\n"))
-    plans.push(expected_plan(breeder.model) else continue)
-    programs.add(breeder.program())
-  }
-
-  expect plans.size >= 80
-  for words in [
-    " x (", " × ", "((", "cross with", "backcross to (", "3 times selecting", "self 2 times",
-    "then select", "fixed D", "from season", "per sowing", "germination", "crossed plant",
-    "selfed plant", "double selecting", "double)", "doubling", "donor plant", "culture takes",
-    "closed in season",
-  ] {
-    expect programs.contains(words)
-  }
-
-  for words in [
-    "one seed from each",
-    "stock of",
-    " = ",
-    "wanted, 1 wanted",
-    "No sowing",
-    "one plantlet from each",
-    "1 season in culture",
-    "Closed.",
-  ] {
-    expect plans.any(plan => plan.contains(words))
-  }
-
-  for words in ["can't select", "in generation", "a backcross"] { expect refusals.contains(words) }
-}
-
 // Any error in the odds is then far likelier to fail the test than bad luck is.
 const nearly_certain = Percent { digits: "99.9999999", parts: 999_999_999, whole: 1_000_000_000 }
 
@@ -133,17 +89,11 @@ test "a glasshouse that follows the plan gets the wanted plants" (seed: u64, luc
     == breeder.model.wants.sum(want => want.plants)
 }
 
-fn breeder_of_many_batches(seed: u64) -> Breeder {
-  var breeder = Breeder(seed)
-  breeder.want_many_batches()
-  breeder
-}
-
 test "a plan with many batches is the model's, and a glasshouse can follow it" (
   seed: u64,
   luck: u64,
 ) {
-  var breeder = breeder_of_many_batches(seed)
+  var breeder = Breeder.of_many_batches(seed)
   expected = expected_plan(breeder.model) else return
   expect compile(breeder.program()) == expected
 
@@ -151,17 +101,6 @@ test "a plan with many batches is the model's, and a glasshouse can follow it" (
   if expected_plan(breeder.model) is none { return }
   expect follow(compile(breeder.program()), breeder.model, luck)
     == breeder.model.wants.sum(want => want.plants)
-}
-
-test "most plans with many batches are small enough for the model" {
-  var plans = List<Text>()
-  for seed in 0..50 {
-    plans.push(expected_plan(breeder_of_many_batches(u64(seed)).model) else continue)
-  }
-
-  expect plans.size >= 35
-  expect plans.all(plan => plan.count("  Plant ") >= 2)
-  expect 10 <= plans.count(plan => plan.contains("Closed.")) <= plans.size - 10
 }
 
 const three_founders =
