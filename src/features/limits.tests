@@ -1,6 +1,8 @@
 // The limits on counts, and which statement is blamed for passing one.
 import server/scenarios
+import ../compiler { compile }
 import ../main { refusal, run_on, success }
+import ../tokens { Mistake }
 
 with scenarios
 
@@ -77,4 +79,26 @@ test "a doubled line's batches count together, and the statement that defines it
     1,
     "<stdin>:4:1: a generation of DH needs more than 1,000,000,000,000,000,000 plantlets",
   )
+}
+
+test "a plan that would have trillions of plants counted is refused at once" {
+  expect compile("""
+    genes A, B, C, D, E, F, G  germination 90%  line Farm  line Wild has A, B, C, D, E, F, G
+    Stack = Farm x Wild then backcross to Farm 6 times then select A, B, C, D, E, F, G
+    want 3 plants of Stack
+    """) fails Mistake { message: "a generation of Stack needs more than 1,000,000,000 plants", .. }
+}
+
+test "a doubled line that's too large is refused, in one batch or over several" {
+  wants = each(
+    "doubling 0.0000000000000000001%  want 1 plant of DH",
+    "doubling 100%  want 1000000000000000000 plants of DH  want 1 plant of DH x Late",
+  )
+
+  expect compile(
+    "line Farm  line Late from season 9  DH = Farm then double  {wants}"
+  ) fails Mistake {
+    message: "a generation of DH needs more than 1,000,000,000,000,000,000 plantlets",
+    ..,
+  }
 }
