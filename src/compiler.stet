@@ -1,7 +1,7 @@
 // Turns a breeding program's text into its plan's text. Nothing here uses a port.
 import ./design
 import ./plan { TooMany }
-import ./report
+import ./report { Propagule }
 import ./syntax
 import ./tokens { Mistake }
 
@@ -13,10 +13,9 @@ pub fn compile(source: Str) -> Text fails Mistake {
 
   counted = plan.make(expanded) catch TooMany { line, limit } {
     statement = expanded.statement_of[line]
-    noun = if limit == :seeds and expanded.pedigree.is_doubled(line) {
-      "plantlets"
-    } else {
-      limit.name
+    noun: Text = match limit {
+      :seeds => "{Propagule.of_line(line, expanded.pedigree).name}s"
+      :plants => "plants"
     }
 
     most = "{limit.most.with_commas()} {noun}"

@@ -1,10 +1,20 @@
 // Writes a plan as a table of its lines, and a work list for each season.
 import unicode
 import ./design { Design }
-import ./pedigree { LineId, Season }
+import ./pedigree { LineId, Pedigree, Season }
 import ./plan { Plan, Sowing, Use }
 
 type Report { design: read Design, plan: read Plan, labels: Map<LineId, Text> }
+
+// What a line's plants are grown from, and the word for putting it in the soil.
+pub table Propagule | verb: Str {
+  seed              | "Sow"
+  plantlet          | "Plant"
+}
+
+pub fn Propagule.of_line(id: LineId, pedigree: Pedigree) -> Propagule {
+  if pedigree.is_doubled(id) { :plantlet } else { :seed }
+}
 
 pub fn write(design: Design, plan: Plan) -> Text {
   report = Report { design, plan, labels: label_lines(design, plan) }
@@ -144,13 +154,7 @@ fn Report.work_lists(self) -> Text {
 
 fn Report.sowing_job(self, id: LineId, sowing: Sowing) -> Text {
   line = @design.pedigree.lines[id]
-  (verb, noun) = if @design.pedigree.is_doubled(id) {
-    ("Plant", "plantlet")
-  } else {
-    ("Sow", "seed")
-  }
-
-  var job = "{verb} {counted(sowing.seeds, noun)} of {@labels[id]}."
+  var job = "{@propagule(id).verb} {@amount_of(id, sowing.seeds)}."
   var traits = List<Text>()
   for gene, requirement in line.recipe.selection {
     if requirement.written_for(@design.genes[gene]) is some(written) { traits.push(written) }
@@ -182,41 +186,43 @@ fn Report.use_text(self, use: Use) -> Text {
 
 // Returns the jobs that make the line, each with its season.
 fn Report.breeding_jobs(self, id: LineId) -> List<(Season, Text)> {
-  work = @plan.work[id]
-  slot = @plan.slots[id]
-  harvest = "Harvest {counted(work.seeds, "seed")} of {@labels[id]}."
   match @design.pedigree.lines[id].recipe.origin {
     :founder(_) => []
-    :cross(mother, father) => {
-      season = slot.harvest_season()
-      sides = [mother, father].map(parent => @parent_text(parent, id, season, "seed"))
-      [(season, "Cross {sides.join(" x ")}. {harvest}")]
-    }
-    :selfed(parent) => {
-      season = slot.harvest_season()
-      [(season, "Self {@parent_text(parent, id, season, "seed")}. {harvest}")]
-    }
-    :doubled(donor) => work.sowings.keys().map(arrival => @culture_job(donor, id, arrival))
+    :cross(mother, father) => [@harvest_job("Cross", [mother, father], id)]
+    :selfed(parent) => [@harvest_job("Self", [parent], id)]
+    :doubled(donor) =>
+      @plan.work[id].sowings.keys().map(arrival => @culture_job(donor, id, arrival))
   }
+}
+
+fn Report.harvest_job(self, verb: Str, parents: [LineId], id: LineId) -> (Season, Text) {
+  season = @plan.slots[id].harvest_season()
+  sides = parents.map(parent => @parent_text(parent, id, season))
+  (season, "{verb} {sides.join(" x ")}. Harvest {@amount_of(id, @plan.work[id].seeds)}.")
 }
 
 fn Report.culture_job(self, donor: LineId, id: LineId, arrival: Season) -> (Season, Text) {
   season = arrival - @design.conditions.seasons_in_culture
-  donors = @parent_text(donor, id, season, "plantlet")
-  plantlets = counted(@plan.work[id].sowings[arrival].seeds, "plantlet")
-  (season, "Culture {donors}. Order {plantlets} of {@labels[id]} for season {arrival}.")
+  batch = @amount_of(id, @plan.work[id].sowings[arrival].seeds)
+  (season, "Culture {@parent_text(donor, id, season)}. Order {batch} for season {arrival}.")
 }
 
-fn Report.parent_text(self, parent: LineId, offspring: LineId, season: Season, noun: Str) -> Text {
+fn Report.parent_text(self, parent: LineId, offspring: LineId, season: Season) -> Text {
   needed = @plan.work[offspring].parents[(parent, season)]
-  note: Text = if needed.gives_one_each and needed.plants > 1 {
-    ", one {noun} from each"
-  } else {
-    ""
+  var plants = counted(needed.plants, "plant")
+  if needed.gives_one_each and needed.plants > 1 {
+    plants.add(", one {@propagule(offspring).name} from each")
   }
 
-  "{@labels[parent]} ({counted(needed.plants, "plant")}{note})"
+  "{@labels[parent]} ({plants})"
 }
+
+// Returns a phrase such as "6 seeds of BC1" or "1 plantlet of DH".
+fn Report.amount_of(self, id: LineId, count: Int) -> Text {
+  "{counted(count, @propagule(id).name)} of {@labels[id]}"
+}
+
+fn Report.propagule(self, id: LineId) -> Propagule { Propagule.of_line(id, @design.pedigree) }
 
 fn counted(count: Int, noun: Str) -> Text {
   if count == 1 { "1 {noun}" } else { "{count.with_commas()} {noun}s" }
