@@ -34,7 +34,7 @@ pub fn expected_plan(model: Model) -> Text? {
     }
   }
 
-  "{plan.summary()}{plan.third_line()}\n{plan.line_table()}{plan.work_lists()}"
+  "{plan.summary()}\n{plan.line_table()}{plan.work_lists()}"
 }
 
 fn Plan.seasons_sown(self, id: Int) -> Set<Int> {
@@ -160,17 +160,16 @@ fn Plan.summary(self) -> Text {
     "The whole plan {succeeds_with}, over {risky}"
   }
 
-  "{promise}.\nIt assumes {settings.germination.digits}% germination, "
+  var text = "{promise}.\nIt assumes {settings.germination.digits}% germination, "
     + "{counted(settings.seeds_per_cross, "seed")} per crossed plant "
     + "and {settings.seeds_per_selfing} per selfed plant.\n"
-}
+  if @sowings.any(sowing => @model.lines[sowing.line].is_doubled()) {
+    text += "It assumes {settings.doubling.digits}% doubling, "
+      + "{counted(settings.plantlets_per_donor, "plantlet")} per donor plant "
+      + "and {counted(settings.culture, "season")} in culture.\n"
+  }
 
-fn Plan.third_line(self) -> Text {
-  if not @sowings.any(sowing => @model.lines[sowing.line].is_doubled()) { return "" }
-  settings = @model.settings
-  "It assumes {settings.doubling.digits}% doubling, "
-    + "{counted(settings.plantlets_per_donor, "plantlet")} per donor plant "
-    + "and {counted(settings.culture, "season")} in culture.\n"
+  text
 }
 
 fn Plan.names(self, id: Int) -> List<Text> {

@@ -18,7 +18,7 @@ pub fn Propagule.of_line(id: LineId, pedigree: Pedigree) -> Propagule {
 
 pub fn write(design: Design, plan: Plan) -> Text {
   report = Report { design, plan, labels: label_lines(design, plan) }
-  "{report.summary()}{report.culture_summary()}\n{report.line_table()}{report.work_lists()}"
+  "{report.summary()}\n{report.line_table()}{report.work_lists()}"
 }
 
 // Returns a label for each line that's sown, with parents before their offspring. A line goes by
@@ -46,32 +46,35 @@ fn label_lines(design: Design, plan: Plan) -> Map<LineId, Text> {
 }
 
 fn Report.summary(self) -> Text {
-  conditions = @design.conditions
-  confidence = "at least {conditions.confidence.digits}% confidence"
+  var sentences: List<Text> = [@promise(), @seed_assumptions()]
+  if @labels.any((id, _) => @propagule(id) == :plantlet) { sentences.push(@plantlet_assumptions()) }
+  "{sentences.join("\n")}\n"
+}
+
+fn Report.promise(self) -> Text {
+  confidence = "at least {@design.conditions.confidence.digits}% confidence"
   risky = counted(@plan.risky_sowings, "sowing")
-  promise = match conditions.scope {
+  match @design.conditions.scope {
     _ if @plan.risky_sowings == 0 => "No sowing is left to chance."
     :whole_plan => "The whole plan succeeds with {confidence}, over {risky} left to chance."
     :per_sowing => "Each sowing by itself succeeds with {confidence}, with {risky} left to chance."
   }
-
-  crossed = counted(conditions.seeds_per_crossed_plant, "seed")
-  selfed = conditions.seeds_per_selfed_plant.with_commas()
-  """
-    {promise}
-    It assumes {conditions.germination.digits}% germination, {crossed} per crossed plant and {selfed} per selfed plant.
-
-    """
 }
 
-// This is empty if the plan has no batch.
-fn Report.culture_summary(self) -> Text {
-  if not @labels.any((id, _) => @design.pedigree.is_doubled(id)) { return "" }
+fn Report.seed_assumptions(self) -> Text {
+  conditions = @design.conditions
+  crossed = counted(conditions.seeds_per_crossed_plant, "seed")
+  selfed = conditions.seeds_per_selfed_plant.with_commas()
+  "It assumes {conditions.germination.digits}% germination, {crossed} per crossed plant "
+    + "and {selfed} per selfed plant."
+}
+
+fn Report.plantlet_assumptions(self) -> Text {
   conditions = @design.conditions
   plantlets = counted(conditions.plantlets_per_donor_plant, "plantlet")
   seasons = counted(conditions.seasons_in_culture, "season")
   "It assumes {conditions.doubling.digits}% doubling, {plantlets} per donor plant "
-    + "and {seasons} in culture.\n"
+    + "and {seasons} in culture."
 }
 
 fn Report.line_table(self) -> Text {
