@@ -4,7 +4,12 @@ import ./design { Design }
 import ./pedigree { LineId, Pedigree, Season }
 import ./plan { Plan, Sowing, Use }
 
-type Report { design: read Design, plan: read Plan, labels: Map<LineId, Text> }
+type Report {
+  design: read Design,
+  plan: read Plan,
+  // The names of each line that's sown, with parents before their offspring.
+  names: Map<LineId, List<Text>>,
+}
 
 // What a line's plants are grown from, and the word for putting it in the soil.
 pub table Propagule | verb: Str {
@@ -17,37 +22,39 @@ pub fn Propagule.of_line(id: LineId, pedigree: Pedigree) -> Propagule {
 }
 
 pub fn write(design: Design, plan: Plan) -> Text {
-  report = Report { design, plan, labels: label_lines(design, plan) }
+  report = Report { design, plan, names: name_lines(design, plan) }
   "{report.summary()}\n{report.line_table()}{report.work_lists()}"
 }
 
-// Returns a label for each line that's sown, with parents before their offspring. A line goes by
-// its first name, or else is numbered after the statement that it belongs to. No name has a
-// colon.
-fn label_lines(design: Design, plan: Plan) -> Map<LineId, Text> {
-  var first_names = Map<LineId, Text>()
-  for name, id in design.names {
-    if not first_names.has(id) { first_names[id] = name }
-  }
-
-  var labels = Map<LineId, Text>(), numbers = Map<Text, Int>()
+// A line with no name of its own is numbered after the statement that it belongs to. That can't be
+// mistaken for a name, since none has a colon.
+fn name_lines(design: Design, plan: Plan) -> Map<LineId, List<Text>> {
+  var names = Map<LineId, List<Text>>()
   for id, work in plan.work {
-    if work.sowings.is_empty() { continue }
-    if first_names.get(id) is some(name) {
-      labels[id] = name
-    } else {
-      statement = design.statement_of[id].text
-      numbers.increment(statement)
-      labels[id] = "{statement}:{numbers[statement]}"
-    }
+    if not work.sowings.is_empty() { names[id] = [] }
   }
 
-  labels
+  for name, id in design.names {
+    if edit names.get(id) is some(own) { own.push(name) }
+  }
+
+  var numbers = Map<Text, Int>()
+  for id, edit own in names {
+    if not own.is_empty() { continue }
+    statement = design.statement_of[id].text
+    numbers.increment(statement)
+    own.push("{statement}:{numbers[statement]}")
+  }
+
+  names
 }
+
+// A shared line goes by its first name.
+fn Report.label(self, id: LineId) -> Str { @names[id][0] }
 
 fn Report.summary(self) -> Text {
   var sentences: List<Text> = [@promise(), @seed_assumptions()]
-  if @labels.any((id, _) => @propagule(id) == :plantlet) { sentences.push(@plantlet_assumptions()) }
+  if @names.any((id, _) => @propagule(id) == :plantlet) { sentences.push(@plantlet_assumptions()) }
   "{sentences.join("\n")}\n"
 }
 
@@ -78,17 +85,9 @@ fn Report.plantlet_assumptions(self) -> Text {
 }
 
 fn Report.line_table(self) -> Text {
-  var other_names = Map<LineId, Text>()
-  for name, id in @design.names {
-    if @labels.get(id) is some(label) and label != name {
-      other_names.get_or_insert(id, "").add(" = {name}")
-    }
-  }
-
   var rows: List<List<Text>> = [["Line", "Seeds", "From", "Genes of the plants kept"]]
-  for id, label in @labels {
-    names = label + (other_names.get(id) else "")
-    rows.push([names, @plan.work[id].seeds.with_commas(), @source(id), @genes(id)])
+  for id, names in @names {
+    rows.push([names.join(" = "), @plan.work[id].seeds.with_commas(), @source(id), @genes(id)])
   }
 
   unicode.format_table(rows, [:left, :right])
@@ -96,14 +95,14 @@ fn Report.line_table(self) -> Text {
 
 fn Report.source(self, id: LineId) -> Text {
   match @design.pedigree.lines[id].recipe.origin {
-    :founder(founder) => if founder.name == @labels[id] {
+    :founder(founder) => if founder.name == @label(id) {
       "stock"
     } else {
       "stock of {founder.name}"
     }
-    :cross(mother, father) => "{@labels[mother]} x {@labels[father]}"
-    :selfed(parent) => "{@labels[parent]} selfed"
-    :doubled(donor) => "{@labels[donor]} doubled"
+    :cross(mother, father) => "{@label(mother)} x {@label(father)}"
+    :selfed(parent) => "{@label(parent)} selfed"
+    :doubled(donor) => "{@label(donor)} doubled"
   }
 }
 
@@ -125,19 +124,19 @@ fn Report.genes(self, id: LineId) -> Text {
 // A season's jobs are in the order that they're done.
 fn Report.work_lists(self) -> Text {
   var jobs = Map<Season, List<Text>>()
-  for id, _ in @labels {
+  for id, _ in @names {
     for season, sowing in @plan.work[id].sowings {
       jobs.get_or_insert(season, []).push(@sowing_job(id, sowing))
     }
   }
 
-  for id, _ in @labels {
+  for id, _ in @names {
     for (season, job) in @breeding_jobs(id) { jobs[season].push(job) }
   }
 
   for want in @design.wants {
     jobs[@plan.slots[want.line].ready].push(
-      "Done: {counted(want.plants, "plant")} of {@labels[want.line]}."
+      "Done: {counted(want.plants, "plant")} of {@label(want.line)}."
     )
   }
 
@@ -183,7 +182,7 @@ fn Report.use_text(self, use: Use) -> Text {
   match use.purpose {
     :wanted(_) => "{use.plants.with_commas()} wanted"
     :parent_of(offspring) | :donor_of(offspring, _) =>
-      "{use.plants.with_commas()} for {@labels[offspring]}"
+      "{use.plants.with_commas()} for {@label(offspring)}"
   }
 }
 
@@ -217,12 +216,12 @@ fn Report.parent_text(self, parent: LineId, offspring: LineId, season: Season) -
     plants.add(", one {@propagule(offspring).name} from each")
   }
 
-  "{@labels[parent]} ({plants})"
+  "{@label(parent)} ({plants})"
 }
 
 // Returns a phrase such as "6 seeds of BC1" or "1 plantlet of DH".
 fn Report.amount_of(self, id: LineId, count: Int) -> Text {
-  "{counted(count, @propagule(id).name)} of {@labels[id]}"
+  "{counted(count, @propagule(id).name)} of {@label(id)}"
 }
 
 fn Report.propagule(self, id: LineId) -> Propagule { Propagule.of_line(id, @design.pedigree) }
