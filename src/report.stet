@@ -43,7 +43,7 @@ fn name_lines(design: Design, plan: Plan) -> Map<LineId, List<Text>> {
     if not own.is_empty() { continue }
     statement = design.statement_of[id].text
     numbers.increment(statement)
-    own.push("{statement}:{numbers[statement]}")
+    own = ["{statement}:{numbers[statement]}"]
   }
 
   names

@@ -19,7 +19,12 @@ pub table Setting | title: Str                 | can_repeat: Bool {
 // Returns which setting it read, or none if the next statement isn't a setting.
 pub fn parse_setting(edit reader: Reader, edit conditions: Conditions) -> Setting? {
   at = reader.position()
-  if reader.eat("confidence") {
+
+  // This one is tried first, since a program can have any number of them.
+  if reader.eat_unless_defined("closed") {
+    conditions.closed_seasons.add(parse_closed_season(edit reader))
+    :closed_season
+  } else if reader.eat("confidence") {
     conditions.confidence = parse_confidence(edit reader, at)
     conditions.scope = parse_scope(edit reader)
     :confidence
@@ -34,9 +39,6 @@ pub fn parse_setting(edit reader: Reader, edit conditions: Conditions) -> Settin
   } else if reader.eat_unless_defined("culture") {
     conditions.seasons_in_culture = parse_culture_time(edit reader)
     :culture
-  } else if reader.eat_unless_defined("closed") {
-    conditions.closed_seasons.add(parse_closed_season(edit reader))
-    :closed_season
   } else {
     none
   }

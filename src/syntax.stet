@@ -46,7 +46,8 @@ pub fn parse(text: Str) -> Program {
       program.genes.push(reader.name("a gene"))
       while reader.eat(",") { program.genes.push(reader.name("a gene")) }
     } else if parse_setting(edit reader, edit program.conditions) is some(setting) {
-      if given_settings.has(setting) and not setting.can_repeat {
+      if setting.can_repeat { continue }
+      if given_settings.has(setting) {
         fail Mistake { at, message: "the {setting.title} is already set" }
       }
 
