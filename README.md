@@ -1,17 +1,15 @@
 # crossplan
 
-Compiles barley breeding expressions into season-by-season work lists. It expands each expression
-into generations, shares identical lines, works out exactly what fraction of each generation will
-qualify, and works backward to the seeds to sow for the confidence that you ask for.
+crossplan is a command for barley breeders who move useful genes from wild plants into farm
+varieties. You write down the lines that you have, how to cross and select them, and the plants that
+you want. It works out exactly what fraction of each generation will qualify, and then prints what to
+sow, cross and keep in each season, so that you get those plants with the confidence that you ask for.
 
-    stet build
-    tmp/main examples/rust.cross
+## A first plan
 
-That prints [examples/rust.plan](examples/rust.plan). With no file, it reads standard input. It
-exits with 1 for a mistake in the program, 2 if it can't read its input or its arguments, and 3 if
-output was lost.
-
-## A breeding program
+This breeding program, [examples/resistant.cross](examples/resistant.cross), moves the rust
+resistance gene Rph15 from a wild plant into the variety Compass. It crosses the two, crosses back to
+Compass once, and then self-pollinates to get two plants that have two copies of the gene.
 
     genes Rph15
     line Compass
@@ -21,7 +19,32 @@ output was lost.
     Resistant = BC1 then self selecting fixed Rph15
     want 2 plants of Resistant
 
-Its plan ends with:
+Build the command, and run it from the top of this project:
+
+    stet build
+    tmp/main examples/resistant.cross
+
+It prints this plan:
+
+    The whole plan succeeds with at least 95% confidence, over 2 sowings left to chance.
+    It assumes 100% germination, 20 seeds per crossed plant and 100 per selfed plant.
+
+    Line       Seeds  From             Genes of the plants kept
+    Compass        2  stock            none
+    Wild           1  stock            Rph15 fixed
+    BC1:1          1  Compass x Wild   Rph15 het
+    BC1            6  BC1:1 x Compass  Rph15 het
+    Resistant     20  BC1 selfed       Rph15 fixed
+
+    Season 1
+      Sow 1 seed of Compass.
+      Sow 1 seed of Wild.
+      Cross Compass (1 plant) x Wild (1 plant). Harvest 1 seed of BC1:1.
+
+    Season 2
+      Sow 1 seed of Compass.
+      Sow 1 seed of BC1:1.
+      Cross BC1:1 (1 plant) x Compass (1 plant). Harvest 6 seeds of BC1.
 
     Season 3
       Sow 6 seeds of BC1. Select Rph15 (1/2 qualify). Keep 1 plant.
@@ -30,6 +53,38 @@ Its plan ends with:
     Season 4
       Sow 20 seeds of Resistant. Select fixed Rph15 (1/4 qualify). Keep 2 plants.
       Done: 2 plants of Resistant.
+
+**The first lines say what the plan promises, and what it assumes.** A sowing is left to chance if too
+few of its seeds might come up and qualify. Here those are the two that are selected.
+
+**The table has a row for each line that's grown.**
+- `Line` is its name. A line that you didn't name is numbered after the statement that first needs
+  it, so `BC1:1` is the first generation on the way to BC1. A line with two names shows both.
+- `Seeds` is how many of its seeds are sown, over all the seasons.
+- `From` says how it's made, with the mother first in a cross. `stock` is seed that you already have.
+- The last column gives the genes of the plants that are kept after selection. A gene is `fixed` in a
+  plant that has two copies, `het` in one that has one, and `absent` otherwise. If the plants vary,
+  it gives each chance, as in `1/2 absent, 1/2 het`. A gene that no plant has is left out.
+
+**Each season lists its jobs in the order that you do them.**
+- `Sow` says how many seeds to sow. `Select` says which genes to test the seedlings for, and what
+  fraction should qualify. `Keep` says how many plants you need, and how to divide them if they have
+  several uses. Without it, you need them all. In season 3, half of the BC1 seeds carry Rph15, and
+  six are sown so that you're very likely to find one.
+- `Cross` and `Self` say how many plants to use, and how much seed to harvest. A line's seed is
+  harvested once and stored. Plants last one season, which is why Compass is sown twice.
+- `Done` marks the plants that you wanted.
+
+[examples/rust.cross](examples/rust.cross) is a larger program that stacks two resistances, and
+[examples/rust.plan](examples/rust.plan) is its plan.
+
+With no file, or with `-`, the command reads standard input. If the program has a mistake, the command
+gives its line and column, and exits with 1. It exits with 2 if it can't read its input or its
+arguments, and with 3 if output was lost.
+
+## Writing a breeding program
+
+A program is a list of these statements.
 
 | Statement | Meaning |
 |-|-|
@@ -59,6 +114,8 @@ it's a mistake, so `Wild#7` and `(E x W)#7` are refused. `Wild #7` is `Wild` and
 write `Wild-7`.
 
 An expression is a line or a cross, `Mother x Father`, and then any number of steps. Brackets group.
+`A x B` isn't the same line as `B x A`, since the mother gives the cytoplasm. A line that you write
+twice, with the same ancestry and selections, is made only once.
 
 | Step | Meaning |
 |-|-|

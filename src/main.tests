@@ -4,6 +4,8 @@ import server/scenarios { CommandResult, run_command, start_command }
 
 const example: [u8] = embed "../examples/rust.cross"
 const example_plan: [u8] = embed "../examples/rust.plan"
+const first_example: [u8] = embed "../examples/resistant.cross"
+const readme: [u8] = embed "../README.md"
 
 with scenarios
 
@@ -31,6 +33,16 @@ test "the example, from a file or from standard input" {
     expect run_command("", input: example.utf8_lossy()) == expected
     expect run_command("-", input: example.utf8_lossy()) == expected
   })
+}
+
+test "README.md shows its first example, and the whole of that plan" {
+  program = first_example.utf8_lossy()
+  outcome = run_on(program)
+  expect outcome.exit_code == 0
+  for shown in [program, outcome.stdout] {
+    indented = shown.lines().map(line => if line.is_empty() { "" } else { "    {line}" }).join("\n")
+    expect readme.contains("\n\n{indented}\n\n")
+  }
 }
 
 test "a file from a Windows editor gives the same plan" {
