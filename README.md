@@ -125,19 +125,12 @@ twice, with the same ancestry and selections, is made only once.
 | `then double selecting TRAITS` | Makes doubled haploids, with the latest generation's kept plants as donors. `selecting` is optional. |
 | `then select TRAITS` | Selects within the latest generation. It takes no season. |
 
-The count before `times` is from 1 to 100. For more generations, write more steps.
-
 TRAITS is a list such as `A, fixed B, het C, no D`: at least one copy of A, two of B, one of C and
 none of D.
 
 If a parent's plants vary in a gene that you select later, one unlucky plant would spoil all its
 offspring. The plan then says `one seed from each`, and grows as many parents as it needs seeds.
 Selecting that parent to one genotype, as with `het A` or `fixed A`, makes the plan much smaller.
-
-The wanted plants may all come from one parent plant. A fraction in the table of lines is the chance
-for any one plant, and not the share to expect among the wanted plants. For example,
-`want 100 plants of Compass x Wild then self 4 times` takes all 100 from one plant. They're usually
-all alike, though the table says 15/32 fixed, so they wouldn't do as a mapping population.
 
 ## Related parents
 
@@ -175,9 +168,9 @@ line's `Seeds` are all its plantlets. Donors that vary in a gene that you select
 `one plantlet from each`.
 
 Plantlets can't be stored, so each season that needs a doubled line gets a batch of its own, from
-donors that are grown just in time. Each batch counts as a sowing. **Batches are different plants:**
-they pass the same selection, but differ in the rest of their genes. To keep what one batch gave you,
-write `then self`, which gives seed to store.
+donors that are grown just in time. Each batch counts as a sowing. For seed that you can store and sow
+again, write `then self`, which harvests as few of one batch's plants as it can. [Limits](#limits)
+says what that doesn't keep.
 
 ## Closed seasons
 
@@ -192,6 +185,49 @@ The seed store and the lab stay open, so seed waits, and a batch may be in cultu
 But plantlets can't wait. If they would arrive in a closed season, their donors are grown later too.
 And if their donors' season is closed, there's no batch, so a cross that needs one is put off even
 though its own season is open.
+
+## Limits
+
+### What a plan doesn't do for you
+
+- **Every gene is taken to have a perfect marker,** which tells 0, 1 and 2 copies apart before
+  flowering. So a plant is selected and crossed in the same season, and no test is ever wrong.
+- **Genes are taken to be inherited independently,** and stored seed never to be lost. The confidence
+  covers only the genes that you select.
+- **Nothing limits a season's plants or a founder's seed.** A founder is a line that you declare with
+  `line`. Check that the plan fits your glasshouse and your stock.
+- **Nothing warns that selecting a gene earlier would make the plan much smaller.** If Wild has A,
+  `Compass x Wild then backcross to Compass 5 times then select A` sows 95 seeds of each backcross to
+  get one plant. With `selecting A` in place of `then select A`, it sows 7.
+- **The wanted plants may all come from one parent plant.** A fraction in the table of lines is the
+  chance for any one plant, and not the share to expect among the wanted plants. For example,
+  `want 100 plants of Compass x Wild then self 4 times` takes all 100 from one plant. They're usually
+  all alike, though the table says 15/32 fixed, so they wouldn't do as a mapping population.
+- **Wanted plants aren't harvested, so `then self` doesn't keep a doubled mapping population.** With
+  `want 150 plants of D` and `want 150 plants of D then self`, where D is a doubled line, the plan
+  keeps 152 plants of D. All the stored seed comes from the two that aren't among the wanted 150.
+- **Nothing warns that a doubled line's batches are different plants.** They pass the same selection,
+  but differ in the rest of their genes.
+
+### Sizes and times
+
+A program is refused if it passes one of these limits.
+- A step is repeated up to 100 times. For more generations, write more steps.
+- Any other count goes up to 10^18, whether you write it or the plan works it out. A line's seeds or
+  plantlets, over all its sowings or batches, are one count.
+- A sowing that could fall short keeps up to a billion plants.
+- Brackets nest up to about 1,000 deep.
+
+The seasons that a plan reaches have no limit, and nor has the time that it takes to work out.
+- A plan with 2,000 wanted lines and 50 genes takes about a second and 300 MB, and one with 40,000
+  batches takes about as long.
+- One sowing that could fall short, and keeps a billion plants, can take over ten seconds to count.
+- Crossing two selected populations again and again can double a fraction's length each time, which
+  is slow after about 25 generations.
+- Steps can follow each other without limit, but selfing with three genes for 10,000 generations
+  takes about 500 MB, and twice as many take four times that.
+- A million closed seasons in a row take about two seconds. Each doubled line finds its own way past
+  the separate closures that hold it up, so 2,000 lines that each wait out 10,000 take about four.
 
 ## What's proved, and what's tested
 
@@ -229,32 +265,43 @@ printed. They cover the runs that finish, and don't rule out a crash. That a fra
 without loss is checked on every run.
 
 These are only tested:
-- Reading the program, with its settings, its closed seasons and the genes that each `line` has.
-  Also turning steps into generations, refusing a backcross to a line that isn't an ancestor, and
-  printing. Random programs use the whole language, with up to four genes. Their refusals and their
-  whole printed plans are compared with those of a separate model, which also takes parents to be
-  independent. It skips about one plan in six, for a sowing of over 5,000 seeds.
-- That every fraction in the table is true of any one plant, which needs a cross's parents to be
+- The program is read correctly, with its settings, its closed seasons and the genes that each `line`
+  has. Its steps become the right generations, a backcross to a line that isn't an ancestor is refused,
+  and the plan is printed as it was worked out. Random programs use the whole language, with up to
+  four genes. Their refusals and their whole printed plans are compared with those of a separate
+  model, which also takes parents to be independent. It skips about one plan in six, for a sowing of
+  over 5,000 seeds.
+- Every fraction in the table is true of any one plant, which needs a cross's parents to be
   independent unless they're marked as related. Small plans are grown hundreds of times with random
   gametes, which shows up only large errors.
-- That a line labelled like `Resistant:2` is an ancestor of Resistant.
-- That each printed `Order` matches its `Plant` job, in its count and its season, and that just the
+- A line labelled like `Resistant:2` is an ancestor of Resistant.
+- Each printed `Order` matches its `Plant` job, in its count and its season, and just the
   closed seasons before the last job are listed.
-- That a `#` in a name or after `)` is refused, and that the kind of space makes no difference. Random
+- A `#` in a name or after `)` is refused, and the kind of space makes no difference. Random
   programs are tried with a `#` at every place, and with a mix of spaces.
-- Which plants each trait means, such as that `A` keeps both `het A` and `fixed A`. The proofs about
+- Each trait keeps the right plants, so that `A` keeps both `het A` and `fixed A`. The proofs about
   fractions and selections take that as given.
-- That the whole plan succeeds with the confidence that you asked for. It follows from the last three
-  proved rules if seeds qualify independently, and the plants that you keep are a fair sample of those
-  that qualify. Printed plans are grown with random gametes in a simulated glasshouse.
-- That a whole plan is refused as too large only when it passes a limit in NOTES.md.
+- The whole plan succeeds with the confidence that you asked for. It follows from the proved
+  rules under Risks, Sowing counts and One seed from each, if seeds qualify independently and the
+  plants that you keep are a fair sample of those that qualify. Printed plans are grown with random
+  gametes in a simulated glasshouse.
+- A whole plan is refused as too large only when it passes a limit under Sizes and times.
 
-A plan with 2,000 wanted lines and 50 genes takes about a second and 300 MB, and one with 40,000
-batches takes about as long. A sowing that could fall short may keep up to a billion plants, and
-one such sowing can take over ten seconds to count. Crossing two selected populations again and again
-can double a fraction's length each time, which is slow after about 25 generations. Steps can follow
-each other without limit, but selfing with three genes for 10,000 generations takes about 500 MB,
-and twice as many take four times that.
+## Finding your way in the code
 
-A million closed seasons in a row take about two seconds. Each doubled line finds its own way past
-the separate closures that hold it up, so 2,000 lines that each wait out 10,000 take about four.
+`stet prove --thorough` proves the claims, and `stet test --thorough --scripts` runs the tests.
+[NOTES.md](NOTES.md) has the rules that must always hold, and the finer ones that this page leaves out.
+
+A program passes through these modules in src/, which compiler.stet calls in turn.
+
+| Module | What it does |
+|-|-|
+| syntax.stet | It parses the text. |
+| design.stet | It turns each expression into generations, whose lines and fractions are in pedigree.stet. |
+| plan.stet | It counts the seeds and plants, with seasons from schedule.stet and sowing counts from odds.stet. |
+| report.stet | It prints the plan. |
+
+A file whose name ends in `_rules.stet` has the terms that a module's claims use. A module's tests are
+beside it, and src/features/ has whole programs and their plans, with a file for each subject.
+breeder.tests writes the random programs, model.tests and model_plan.tests are the separate model,
+and glasshouse.tests grows printed plans. The scripts in test/ run the built command.
